@@ -1,0 +1,78 @@
+// The rim's shape, and how the spokes' tensions change it.
+//
+// Distances are whole microns and tensions are whole kilograms of force, so nothing is rounded.
+
+pub const spoke_count = 16
+
+// A place on the rim, and the spoke that ends there.
+pub type Position = Int where 0 <= it < spoke_count
+pub type Tensions = [Int; spoke_count]
+
+pub table Side | sign: Int {
+  left         | -1
+  right        | 1
+}
+
+pub fn side_of(spoke: Position) -> Side {
+  if spoke % 2 == 0 { :left } else { :right }
+}
+
+// Returns the position that is `steps` further around the rim.
+pub fn around(from: Position, steps: Int) -> Position { (from + steps).floor_mod(spoke_count) }
+
+// Counts the steps between two positions, the short way around.
+pub fn distance(a: Position, b: Position) -> Size {
+  steps = (a - b).abs()
+  min(steps, spoke_count - steps)
+}
+
+// How far one place on the rim is from where it should be. A positive wobble is to the right, and a
+// positive hop is away from the hub.
+pub data Offset { wobble: Int = 0, hop: Int = 0 }
+
+pub type Shape = [Offset; spoke_count]
+
+// The microns that one kilogram of tension moves the rim, by distance from the spoke. A hoop that's
+// pushed in at one place springs out further along, hence the negative entries. Both rows are
+// balanced so that even tension leaves the rim alone.
+const sideways_pull = [20, 15, 7, 1, -3, -3, -1, 0, 0]
+const inward_pull = [20, 12, 2, -4, -6, -6, -4, -3, -2]
+
+// Returns how far all the spokes together move the rim at one place.
+pub fn pull_at(tensions: Tensions, at: Position) -> Offset {
+  var pull = Offset {}
+  for spoke in 0..spoke_count {
+    steps = distance(spoke, at)
+    pull.wobble += side_of(spoke).sign * sideways_pull[steps] * tensions[spoke]
+    pull.hop -= inward_pull[steps] * tensions[spoke]
+  }
+
+  pull
+}
+
+// Returns the shape that a rim takes under tension, given the one it would have with no spokes.
+pub fn pulled(bare_rim: Shape, tensions: Tensions) -> Shape {
+  var shape = bare_rim
+  for at in 0..spoke_count {
+    pull = pull_at(tensions, at)
+    shape[at] = Offset {
+      wobble: bare_rim[at].wobble + pull.wobble,
+      hop: bare_rim[at].hop + pull.hop,
+    }
+  }
+
+  shape
+}
+
+// Returns the rim's worst fault, whether that's a wobble or a hop.
+pub fn runout(shape: Shape) -> Int {
+  claim every offset in shape { offset.wobble.abs() <= result and offset.hop.abs() <= result }
+  claim any offset in shape { offset.wobble.abs() == result or offset.hop.abs() == result }
+
+  var worst = 0
+  for offset in shape {
+    worst = max(worst, max(offset.wobble.abs(), offset.hop.abs()))
+  }
+
+  worst
+}
