@@ -1,0 +1,83 @@
+// A wheel, and what a quarter turn of one spoke does to it.
+import arrays
+import ./rim { Position, Shape, Tensions, around, spoke_count }
+
+// The most that a spoke can bear. Any more snaps it.
+pub const max_tension = 160
+
+// A quarter turn adds this much to its own spoke, and takes a little from each neighbor.
+const turn_gain = 8
+const neighbor_loss = 2
+
+pub type Condition = free | rusted | snapped
+
+// `stretch` is the tension, except that it goes on below zero as a slack spoke gets slacker. If it
+// stopped at zero, turning a neighbor there and back would tighten the spoke.
+pub data Spoke { stretch: Int, condition: Condition = :free }
+
+pub fn Spoke.tension(self) -> Int {
+  if @condition is :snapped { 0 } else { max(@stretch, 0) }
+}
+
+fn Spoke.stretched(self, amount: Int) -> Spoke {
+  stretch = @stretch + amount
+  Spoke { stretch, condition: if stretch > max_tension { :snapped } else { @condition } }
+}
+
+pub table Direction | sign: Int {
+  tighten           | 1
+  loosen            | -1
+}
+
+// One quarter turn.
+pub data Turn { spoke: Position, direction: Direction }
+
+pub fn Turn.reversed(self) -> Turn {
+  Turn { spoke: @spoke, direction: if @direction is :tighten { :loosen } else { :tighten } }
+}
+
+pub type Refusal = rusted | snapped | already_slack
+
+// `bare_rim` is the shape that the rim would have with no spokes.
+pub data Wheel { bare_rim: Shape, spokes: [Spoke; spoke_count] }
+
+pub fn Wheel.tensions(self) -> Tensions { arrays.map(@spokes, spoke => spoke.tension()) }
+
+pub fn Wheel.shape(self) -> Shape { rim.pulled(@bare_rim, @tensions()) }
+
+pub fn Wheel.refusal(self, turn: Turn) -> Refusal? {
+  spoke = @spokes[turn.spoke]
+  match spoke.condition {
+    :rusted => :rusted
+    :snapped => :snapped
+    :free if turn.direction is :loosen and spoke.tension() == 0 => :already_slack
+    :free => none
+  }
+}
+
+// Returns the wheel after a turn, which may snap that spoke or, by loosening it, a neighbor.
+pub fn Wheel.turned(self, turn: Turn) -> Wheel {
+  // Every caller has to show this, so nothing in the program turns a rusted spoke.
+  proved require @spokes[turn.spoke].condition is :free
+
+  sign = turn.direction.sign
+  previous = around(turn.spoke, -1)
+  next = around(turn.spoke, 1)
+
+  var spokes = @spokes
+  spokes[turn.spoke] = @spokes[turn.spoke].stretched(sign * turn_gain)
+  spokes[previous] = @spokes[previous].stretched(-sign * neighbor_loss)
+  spokes[next] = @spokes[next].stretched(-sign * neighbor_loss)
+  Wheel { bare_rim: @bare_rim, spokes }
+}
+
+// Whether every spoke is whole and pulling.
+pub fn Wheel.is_sound(self) -> Bool { @spokes.all(spoke => 0 < spoke.tension() <= max_tension) }
+
+pub proof fn turning_back_restores(wheel: Wheel, turn: Turn) {
+  require wheel.spokes[turn.spoke].condition is :free
+  require wheel.is_sound(), wheel.turned(turn).is_sound()
+
+  claim wheel.turned(turn).refusal(turn.reversed()) is none
+  claim wheel.turned(turn).turned(turn.reversed()) == wheel
+}
