@@ -71,6 +71,18 @@ pub fn Wheel.turned(self, turn: Turn) -> Wheel {
   Wheel { bare_rim: @bare_rim, spokes }
 }
 
+pub fn Wheel.has_snapped_since(self, before: Wheel) -> Bool {
+  claim result == any at in 0..spoke_count {
+    @spokes[at].condition is :snapped and before.spokes[at].condition is not :snapped
+  }
+
+  for at, spoke in @spokes {
+    if spoke.condition is :snapped and before.spokes[at].condition is not :snapped { return true }
+  }
+
+  false
+}
+
 // Whether every spoke is whole and pulling.
 pub fn Wheel.is_sound(self) -> Bool { @spokes.all(spoke => 0 < spoke.tension() <= max_tension) }
 

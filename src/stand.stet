@@ -1,0 +1,50 @@
+// The truing stand: a wheel that's being worked on, and the turns that can be undone.
+import ./rim { spoke_count }
+import ./wheel { Turn, Wheel }
+
+pub data Step { turn: Turn, before: Wheel }
+
+pub type Stand {
+  pub readonly wheel: Wheel,
+  // The quarter turns that each spoke has had, with loosening counted as negative.
+  pub readonly turns: [Int; spoke_count] = [0; spoke_count],
+  // The turns since the last snap, oldest first.
+  pub readonly history: List<Step> = [],
+}
+
+pub fn Stand.new(wheel: Wheel) -> Stand { Stand { wheel } }
+
+pub fn Stand.turn(edit self, turn: Turn) {
+  claim fails == ((old @wheel).refusal(turn) is not none)
+  claim if fails { identical(self, old self) } else { @wheel == (old @wheel).turned(turn) }
+
+  if @wheel.refusal(turn) is some(reason) { fail reason }
+
+  before = @wheel
+  @wheel = before.turned(turn)
+  @turns[turn.spoke] += turn.direction.sign
+  if @wheel.has_snapped_since(before) {
+    @history.clear()
+  } else {
+    @history.push(Step { turn, before })
+  }
+}
+
+// Returns the turn that was undone, if there was one.
+pub fn Stand.undo(edit self) -> Turn? {
+  step = try @history.pop()
+  @wheel = step.before
+  @turns[step.turn.spoke] -= step.turn.direction.sign
+  step.turn
+}
+
+// Undoing a turn that snapped nothing restores the whole stand. That includes its history, so the
+// same goes for any number of turns followed by as many undos.
+pub fn undo_restores(stand: Stand, turn: Turn) -> Bool {
+  claim if succeeds { result }
+
+  var worked = stand
+  worked.turn(turn)
+  if worked.wheel.has_snapped_since(stand.wheel) { return true }
+  worked.undo() == turn and worked == stand
+}
