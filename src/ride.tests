@@ -1,0 +1,42 @@
+const straight: Shape = [rim.Offset {}; spoke_count]
+const route = Route { load: 80, terrain: [:lane, :cobbles, :pothole, :lane, :lane] }
+
+fn ride_with(first_tension: Int) -> Ride {
+  var tensions = [100; spoke_count]
+  tensions[0] = first_tension
+  route.ride(straight, tensions)
+}
+
+fn Ride.has_mishap(self) -> Bool {
+  @legs.any(leg => leg.mishaps.any(mishap => mishap is not none))
+}
+
+expect route.safe_range() == SafeRange { low: 80, high: 134 }
+
+test "the safe range is exactly the tensions that come to no harm" (road: Route, tension: u8) {
+  ride = road.ride(straight, [Int(tension); spoke_count])
+  expect ride.has_mishap() == not road.safe_range().has(Int(tension))
+}
+
+test "the ends of the safe range are safe" {
+  expect not ride_with(80).has_mishap() and not ride_with(134).has_mishap()
+  expect ride_with(79).has_mishap() and ride_with(135).has_mishap()
+}
+
+test "a slack spoke lets the rim bend on each leg that's rough enough" {
+  ride = ride_with(60)
+  expect ride.legs.map(leg => leg.mishaps[0]) == [none, :went_slack, :went_slack, none, none]
+  expect ride.legs.map(leg => leg.shape[0].wobble) == [800, 896, 1136, 1136, 1136]
+  expect ride.legs.map(leg => leg.shape[0].hop) == [800, 752, 632, 632, 632]
+  expect ride.worst_runout == 1136
+}
+
+test "a tight spoke snaps at the pothole, and holds nothing up after that" {
+  ride = ride_with(135)
+  expect ride.legs.map(leg => leg.mishaps[0]) == [none, none, :snapped, :went_slack, :went_slack]
+  expect ride.legs.map(leg => leg.shape[0].wobble) == [-700, -700, 2000, 2480, 2960]
+}
+
+test "a straight wheel that's slack all over doesn't stay straight" {
+  expect route.ride(straight, [50; spoke_count]).worst_runout == 576
+}
