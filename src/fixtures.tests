@@ -1,4 +1,6 @@
-// Wheels and turns that several modules' tests start from.
+// Values that several modules' tests start from.
+import ./order { Order }
+import ./ride { Route }
 import ./rim { Offset, Position, spoke_count }
 import ./wheel { Spoke, Turn, Wheel }
 
@@ -10,3 +12,10 @@ pub fn even_wheel(tension: Int) -> Wheel {
 pub fn tighten(spoke: Position) -> Turn { Turn { spoke, direction: :tighten } }
 
 pub fn loosen(spoke: Position) -> Turn { Turn { spoke, direction: :loosen } }
+
+// Its safe tensions are from 80 to 134.
+pub const sample_order = Order {
+  fee: 1000,
+  tolerance: 400,
+  route: Route { load: 80, terrain: [:lane, :cobbles, :pothole, :lane, :lane] },
+}
