@@ -10,8 +10,20 @@ pub type Tolerance = Int where it > 0
 
 pub data Order { fee: Cents, tolerance: Tolerance, route: Route }
 
-// Whether the wheel is within tolerance: straight, round, and safely tensioned for the route.
+// Whether the wheel is straight, round, and safely tensioned for the route.
+pub spec fn is_within_tolerance(wheel: Wheel, order: Order) -> Bool {
+  tensions = wheel.tensions()
+  safe = order.route.safe_range()
+  every at in 0..rim.spoke_count {
+    (wheel.bare_rim[at].wobble + rim.wobble_from(tensions, at)).abs() <= order.tolerance
+      and (wheel.bare_rim[at].hop + rim.hop_from(tensions, at)).abs() <= order.tolerance
+      and safe.low <= tensions[at] <= safe.high
+  }
+}
+
 pub fn Order.accepts(self, wheel: Wheel) -> Bool {
+  claim result == is_within_tolerance(wheel, self)
+
   rim.runout(wheel.shape()) <= @tolerance
     and wheel.tensions().all(tension => @route.safe_range().has(tension))
 }

@@ -38,8 +38,19 @@ pub type Shape = [Offset; spoke_count]
 const sideways_pull = [20, 15, 7, 1, -3, -3, -1, 0, 0]
 const inward_pull = [20, 12, 2, -4, -6, -6, -4, -3, -2]
 
+pub spec fn wobble_from(tensions: Tensions, at: Position) -> Int {
+  range_list(0, spoke_count)
+    .sum(spoke => side_of(spoke).sign * sideways_pull[distance(spoke, at)] * tensions[spoke])
+}
+
+pub spec fn hop_from(tensions: Tensions, at: Position) -> Int {
+  -range_list(0, spoke_count).sum(spoke => inward_pull[distance(spoke, at)] * tensions[spoke])
+}
+
 // Returns how far all the spokes together move the rim at one place.
-pub fn pull_at(tensions: Tensions, at: Position) -> Offset {
+fn pull_at(tensions: Tensions, at: Position) -> Offset {
+  claim result.wobble == wobble_from(tensions, at) and result.hop == hop_from(tensions, at)
+
   var pull = Offset {}
   for spoke in 0..spoke_count {
     steps = distance(spoke, at)
@@ -52,6 +63,11 @@ pub fn pull_at(tensions: Tensions, at: Position) -> Offset {
 
 // Returns the shape that a rim takes under tension, given the one it would have with no spokes.
 pub fn pulled(bare_rim: Shape, tensions: Tensions) -> Shape {
+  claim every at in 0..spoke_count {
+    result[at].wobble == bare_rim[at].wobble + wobble_from(tensions, at)
+      and result[at].hop == bare_rim[at].hop + hop_from(tensions, at)
+  }
+
   var shape = bare_rim
   for at in 0..spoke_count {
     pull = pull_at(tensions, at)

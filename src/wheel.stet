@@ -1,12 +1,12 @@
 // A wheel, and what a quarter turn of one spoke does to it.
 import arrays
-import ./rim { Position, Shape, Tensions, around, spoke_count }
+import ./rim { Offset, Position, Shape, Tensions, around, spoke_count }
 
 // The most that a spoke can bear. Any more snaps it.
 pub const max_tension = 160
 
 // A quarter turn adds this much to its own spoke, and takes a little from each neighbor.
-const turn_gain = 8
+pub const turn_gain = 8
 const neighbor_loss = 2
 
 pub type Condition = free | rusted | snapped
@@ -40,6 +40,20 @@ pub type Refusal = rusted | snapped | already_slack
 
 // `bare_rim` is the shape that the rim would have with no spokes.
 pub data Wheel { bare_rim: Shape, spokes: [Spoke; spoke_count] }
+
+// Returns a wheel whose rim is bent by exactly what these spokes pull straight.
+pub fn Wheel.held_true_by(spokes: [Spoke; spoke_count]) -> Wheel {
+  claim result.spokes == spokes
+  claim every at in 0..spoke_count {
+    result.bare_rim[at].wobble == -rim.wobble_from(result.tensions(), at)
+      and result.bare_rim[at].hop == -rim.hop_from(result.tensions(), at)
+  }
+
+  var wheel = Wheel { bare_rim: [Offset {}; spoke_count], spokes }
+  wheel.bare_rim =
+    arrays.map(wheel.shape(), pull => Offset { wobble: -pull.wobble, hop: -pull.hop })
+  wheel
+}
 
 pub fn Wheel.tensions(self) -> Tensions { arrays.map(@spokes, spoke => spoke.tension()) }
 
