@@ -47,7 +47,7 @@ pub fn Damage.bent_wheel(self, order: Order, edit rng: Rng) -> BentWheel {
 
     var plan = @straightening_plan(buckle_at, edit rng)
     for spoke in rusted { plan[spoke] = 0 }
-    repaired = repaired_wheel(order, plan, rusted, edit rng)
+    repaired = @repaired_wheel(order, plan, rusted, edit rng)
 
     for edit turns in plan { turns += @slackness }
     for _ in 0..@fiddled { plan[rng.below(spoke_count)] += 2 * either_sign(edit rng) }
@@ -91,11 +91,19 @@ const safety_margin = 4
 
 // Returns a true wheel whose tensions are as uneven as the plan would make them, as far as that's
 // safe. Its rim is bent by just what they pull straight, so evening out the tensions is no cure.
-fn repaired_wheel(order: Order, plan: Plan, rusted: [Position], edit rng: Rng) -> Wheel {
+fn Damage.repaired_wheel(
+  self,
+  order: Order,
+  plan: Plan,
+  rusted: [Position],
+  edit rng: Rng,
+) -> Wheel {
   claim result.is_sound() and is_within_tolerance(result, order)
 
   safe = order.route.safe_range()
-  middle = (safe.low + safe.high) / 2
+
+  // A slack or tight wheel is built near that end of the range, so that spoiling it goes past it.
+  middle = (safe.low + safe.high) / 2 - @slackness * wheel.turn_gain
   var spokes = [Spoke { stretch: middle }; spoke_count]
   for at in 0..spoke_count {
     stretch = middle + plan[at] * wheel.turn_gain + rng.between(-3, 3)

@@ -45,8 +45,8 @@ pub fn Route.safe_range(self) -> SafeRange {
 
 // Where a spoke goes slack, the rim bends for good: away from that spoke's side, and flat. These
 // are the microns for each kilogram of tension that was missing.
-const sideways_bend = 12
-const inward_bend = 6
+const sideways_bend = 30
+const inward_bend = 15
 
 pub type Mishap = went_slack | snapped
 

@@ -26,17 +26,17 @@ test "the ends of the safe range are safe" {
 test "a slack spoke lets the rim bend on each leg that's rough enough" {
   ride = ride_with(60)
   expect ride.legs.map(leg => leg.mishaps[0]) == [none, :went_slack, :went_slack, none, none]
-  expect ride.legs.map(leg => leg.shape[0].wobble) == [800, 896, 1136, 1136, 1136]
-  expect ride.legs.map(leg => leg.shape[0].hop) == [800, 752, 632, 632, 632]
-  expect ride.worst_runout == 1136
+  expect ride.legs.map(leg => leg.shape[0].wobble) == [800, 1040, 1640, 1640, 1640]
+  expect ride.legs.map(leg => leg.shape[0].hop) == [1200, 1080, 780, 780, 780]
+  expect ride.worst_runout == 1640
 }
 
 test "a tight spoke snaps at the pothole, and holds nothing up after that" {
   ride = ride_with(135)
   expect ride.legs.map(leg => leg.mishaps[0]) == [none, none, :snapped, :went_slack, :went_slack]
-  expect ride.legs.map(leg => leg.shape[0].wobble) == [-700, -700, 2000, 2480, 2960]
+  expect ride.legs.map(leg => leg.shape[0].wobble) == [-700, -700, 2000, 3200, 4400]
 }
 
 test "a straight wheel that's slack all over doesn't stay straight" {
-  expect route.ride(straight, [50; spoke_count]).worst_runout == 576
+  expect route.ride(straight, [50; spoke_count]).worst_runout == 1440
 }

@@ -36,7 +36,7 @@ pub type Shape = [Offset; spoke_count]
 // pushed in at one place springs out further along, hence the negative entries. Both rows are
 // balanced so that even tension leaves the rim alone.
 const sideways_pull = [20, 15, 7, 1, -3, -3, -1, 0, 0]
-const inward_pull = [20, 12, 2, -4, -6, -6, -4, -3, -2]
+const inward_pull = [30, 20, 5, -5, -10, -10, -8, -5, -4]
 
 pub spec fn wobble_from(tensions: Tensions, at: Position) -> Int {
   range_list(0, spoke_count)

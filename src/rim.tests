@@ -16,9 +16,9 @@ test "a tight spoke pulls the rim its way and inward, and the rim springs out fu
   var tensions = [100; spoke_count]
   tensions[0] = 110
   shape = pulled(straight, tensions)
-  expect shape[0] == Offset { wobble: -200, hop: -200 }
-  expect shape[1] == Offset { wobble: -150, hop: -120 } and shape[15] == shape[1]
-  expect shape[4] == Offset { wobble: 30, hop: 60 }
+  expect shape[0] == Offset { wobble: -200, hop: -300 }
+  expect shape[1] == Offset { wobble: -150, hop: -200 } and shape[15] == shape[1]
+  expect shape[4] == Offset { wobble: 30, hop: 100 }
 }
 
 test "runout is the worst fault of either kind, in either direction" {

@@ -12,9 +12,9 @@ test "tightening a spoke slackens its two neighbors, and no others" {
 test "tightening pulls the rim to the spoke's side and inward, and loosening lets it go" {
   spoke = each(0..spoke_count)
   wobble = if rim.side_of(spoke) is :left { -220 } else { 220 }
-  expect even_wheel(100).turned(tighten(spoke)).shape()[spoke] == rim.Offset { wobble, hop: -112 }
+  expect even_wheel(100).turned(tighten(spoke)).shape()[spoke] == rim.Offset { wobble, hop: -160 }
   expect even_wheel(100).turned(loosen(spoke)).shape()[spoke]
-    == rim.Offset { wobble: -wobble, hop: 112 }
+    == rim.Offset { wobble: -wobble, hop: 160 }
 }
 
 test "a spoke holds at 160, and snaps above it" {
