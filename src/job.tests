@@ -1,0 +1,47 @@
+import ./fixtures { tighten }
+
+fn job_for(customer: Size, seed: Int) -> Job {
+  var rng = random.new(seed)
+  Job.new(customers.all[customer], edit rng)
+}
+
+fn Job.make_cure(edit self) {
+  for turn in @cure.reversed() { @turn(turn) }
+}
+
+fn Job.dither(edit self, turns: Int) {
+  for _ in 0..turns {
+    @turn(tighten(0))
+    _ = @undo()
+  }
+}
+
+test "every customer can be made to pay in full, and tip" (seed: Int) {
+  for index, customer in customers.all {
+    var job = job_for(index, seed)
+    job.make_cure()
+    receipt = job.receipt()
+    expect job.is_ready() and receipt.pay == customer.order.fee and receipt.tip * 4 == receipt.pay
+  }
+}
+
+test "a wheel that's handed straight back earns nothing" {
+  receipt = job_for(0, 1).receipt()
+  expect receipt.pay == 0 and receipt.tip == 0
+}
+
+test "one turn too many loses the tip, but none of the fee" {
+  (overrun, tip) = each((0, 200), (1, 0))
+  var job = job_for(0, 1)
+  job.dither(job.patience - job.cure.size + overrun)
+  job.make_cure()
+  expect job.receipt().pay == 800 and job.receipt().tip == tip
+}
+
+test "trying a rusted spoke takes no time" {
+  var job = job_for(1, 1)
+  rusted =
+    job.stand.wheel.spokes.find_where(spoke => spoke.condition is :rusted) else panic("no rust")
+  expect job.turn(tighten(rusted)) fails :rusted
+  expect job.waited == 0
+}
