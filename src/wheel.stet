@@ -97,6 +97,10 @@ pub fn Wheel.has_snapped_since(self, before: Wheel) -> Bool {
   false
 }
 
+pub fn Wheel.would_snap(self, turn: Turn) -> Bool {
+  @refusal(turn) is none and @turned(turn).has_snapped_since(self)
+}
+
 // Whether every spoke is whole and pulling.
 pub fn Wheel.is_sound(self) -> Bool { @spokes.all(spoke => 0 < spoke.tension() <= max_tension) }
 

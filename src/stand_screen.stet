@@ -1,0 +1,113 @@
+// The screen where the player trues a wheel.
+import extra/term_ui as ui
+import extra/tui { Run }
+import ./app { App, Notice }
+import ./job { Job }
+import ./look
+import ./rim { Position }
+import ./spoke_table
+import ./wheel { Turn, Wheel }
+
+pub fn show(edit app: App) {
+  customer_line(app.job)
+  ui.canvas((edit frame) => {
+    spoke_table.draw(
+      edit frame,
+      app.job.stand,
+      app.previous_wheel,
+      app.job.customer.order,
+      app.selected,
+    )
+  })
+
+  ui.separator()
+  ui.styled_text([verdict(app.job)])
+  ui.styled_text([
+    if app.notice is some(notice) {
+      notice_text(notice)
+    } else {
+      spoke_advice(app.job.stand.wheel, app.selected)
+    },
+  ])
+
+  if ui.is_pressed(:up) or is_typed("k") { app.move_by(-1) }
+  if ui.is_pressed(:down) or is_typed("j") { app.move_by(1) }
+  if ui.is_pressed(:right) or is_typed("l+=") { app.turn(:tighten) }
+  if ui.is_pressed(:left) or is_typed("h-") { app.turn(:loosen) }
+  if ui.is_pressed(:backspace) or is_typed("u") { app.undo() }
+}
+
+fn is_typed(keys: Str) -> Bool {
+  for key in keys.chars {
+    if ui.is_pressed(:char(key)) { return true }
+  }
+
+  false
+}
+
+fn customer_line(job: Job) {
+  tip = if job.tip_on_offer() > 0 {
+    turns_left = (job.patience - job.waited).with_noun("turn", "turns")
+    "and {look.money(job.tip_on_offer())} tip within {turns_left}"
+  } else {
+    "but too late for a tip"
+  }
+
+  ui.row(gap: 1, () => {
+    ui.label(job.customer.name, style: look.strong, width: :fill)
+    ui.label("{look.money(job.customer.order.fee)} fee, {tip}")
+  })
+}
+
+fn verdict(job: Job) -> Run {
+  if job.is_ready() { return Run { text: "Ready to ride.", style: look.good } }
+
+  order = job.customer.order
+  shape = job.stand.wheel.shape()
+  faults = [
+    (
+      "tension",
+      job.stand.wheel.tensions().count(tension => not order.route.safe_range().has(tension)),
+    ),
+    ("wobble", shape.count(offset => offset.wobble.abs() > order.tolerance)),
+    ("roundness", shape.count(offset => offset.hop.abs() > order.tolerance)),
+  ]
+
+  parts = faults.filter(((_, count)) => count > 0).map(((name, count)) => "{count} in {name}")
+  Run { text: "Figures still out of tolerance (!): {parts.join(", ")}.", style: look.poor }
+}
+
+fn notice_text(notice: Notice) -> Run {
+  text = match notice {
+    :refused(spoke, :rusted) => "The wrench slips. Spoke {spoke + 1} won't budge."
+    :refused(spoke, :snapped) => "There's nothing left of spoke {spoke + 1} to turn."
+    :refused(spoke, :already_slack) => "Spoke {spoke + 1} is already slack."
+    :snapped => "PING! A spoke has snapped, and there's no undoing that."
+    :undone(turn) => "Undid a quarter turn of spoke {turn.spoke + 1}."
+    :nothing_to_undo => "There's no turn that can be undone."
+  }
+
+  Run { text, style: if notice is :snapped { look.bad } else { look.accent } }
+}
+
+fn spoke_advice(wheel: Wheel, spoke: Position) -> Run {
+  var dangers = ""
+  if wheel.would_snap(Turn { spoke, direction: :tighten }) {
+    dangers.add(" Tightening will snap this spoke.")
+  }
+
+  if wheel.would_snap(Turn { spoke, direction: :loosen }) {
+    dangers.add(" Loosening will snap a neighbor.")
+  }
+
+  if not dangers.is_empty() { return Run { text: "Careful!{dangers}", style: look.bad } }
+
+  side = rim.side_of(spoke).name
+  text = match wheel.spokes[spoke].condition {
+    :free => "Tightening this spoke pulls the rim {side} and inward (-)."
+    :rusted => "This spoke is rusted solid. Work on the ones around it."
+    :snapped => "This spoke has snapped. The others will have to make up for it."
+  }
+
+  Run { text }
+}
