@@ -1,17 +1,29 @@
 // The state of the game, and what the player can do to it. This module doesn't draw anything.
 import random
 import ./customers
-import ./job { Job }
+import ./job { Job, Receipt }
+import ./order { Cents }
+import ./ride { leg_count }
 import ./rim { Position, spoke_count }
 import ./wheel { Direction, Refusal, Turn, Wheel }
 
+// A day's number is short, so that it's easy to pass on. The day after the last is day 1.
+pub const last_day = 9999
+
 // The same day always brings the same wheels.
-pub type Day = Int where it >= 1
+pub type Day = Int where 1 <= it <= last_day
 
 pub type Notice = refused(Position, Refusal) | snapped | undone(Turn) | nothing_to_undo
 
+pub type LegsRidden = Int where 0 <= it <= leg_count
+
+pub type Scene = arrival | stand | ride(LegsRidden) | closing
+
 pub type App {
   pub readonly day: Day,
+  pub readonly scene: Scene = :arrival,
+  // One for each customer who has left.
+  pub readonly receipts: List<Receipt> = [],
   pub readonly job: Job,
   pub readonly selected: Position = 0,
   // The wheel before the last turn or undo, so that the table can show what changed.
@@ -20,14 +32,38 @@ pub type App {
   pub readonly notice: Notice? = none,
 }
 
-fn job_of(day: Day, customer: Size) -> Job {
-  var rng = random.stream(day, customer)
-  Job.new(customers.all[customer], edit rng)
+pub fn App.new(day: Day) -> App { App.at_next_arrival(day, []) }
+
+fn App.at_next_arrival(day: Day, take receipts: List<Receipt>) -> App {
+  var rng = random.stream(day, receipts.size)
+  job = Job.new(customers.all[receipts.size], edit rng)
+  App { day, receipts, previous_wheel: job.stand.wheel, job }
 }
 
-pub fn App.new(day: Day) -> App {
-  job = job_of(day, 0)
-  App { day, previous_wheel: job.stand.wheel, job }
+pub fn App.takings(self) -> Cents { @receipts.sum(receipt => receipt.pay + receipt.tip) }
+
+// Goes on to the next scene. During a ride, it skips to the end.
+pub fn App.go_on(edit self) {
+  match @scene {
+    :arrival => @scene = :stand
+    :stand => @scene = :ride(0)
+    :ride(legs) if legs < leg_count => @scene = :ride(leg_count)
+    :ride(_) => @see_customer_off()
+    :closing => self = App.new(@day % last_day + 1)
+  }
+}
+
+pub fn App.ride_on(edit self) {
+  if @scene is :ride(legs) and legs < leg_count { @scene = :ride(legs + 1) }
+}
+
+fn App.see_customer_off(edit self) {
+  @receipts.push(@job.receipt())
+  if @receipts.size == customers.all.size {
+    @scene = :closing
+  } else {
+    self = App.at_next_arrival(@day, @receipts)
+  }
 }
 
 pub fn App.move_by(edit self, steps: Int) {

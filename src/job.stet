@@ -40,7 +40,7 @@ pub fn Job.undo(edit self) -> Turn? { @stand.undo() }
 
 // The tip that the customer will add if the wheel stays within tolerance.
 pub fn Job.tip_on_offer(self) -> Cents {
-  if @waited <= @patience { @customer.order.fee / 4 } else { 0 }
+  if @waited <= @patience { @customer.order.tip() } else { 0 }
 }
 
 pub data Receipt { ride: Ride, pay: Cents, tip: Cents }

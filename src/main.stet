@@ -4,7 +4,7 @@ import io
 import screen_io { ScreenIo }
 import terminal
 import extra/term_ui as ui
-import ./app { App, Day }
+import ./app { App, Day, last_day }
 import ./view
 
 // True bent bicycle wheels at a roadside stand, a quarter turn at a time.
@@ -32,9 +32,7 @@ fn run_on_screen(edit app: App) -> ui.Ending {
 
 fn main() -> u8 {
   options = cli.read<Options>("true-the-wheel") catch e { return cli.report(e) }
-
-  // A short number is easy to pass on to a friend.
-  var app = App.new(options.day else (1 + Random.below(9999)))
+  var app = App.new(options.day else (1 + Random.below(last_day)))
   ending = run_on_screen(edit app) catch e {
     return io.report(1, "true-the-wheel: can't use the terminal: {e}")
   }

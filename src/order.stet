@@ -28,6 +28,8 @@ pub fn Order.accepts(self, wheel: Wheel) -> Bool {
     and wheel.tensions().all(tension => @route.safe_range().has(tension))
 }
 
+pub fn Order.tip(self) -> Cents { @fee / 4 }
+
 // The runout at which the customer pays nothing.
 pub fn Order.worthless_runout(self) -> Int { 3 * @tolerance }
 

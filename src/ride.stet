@@ -50,8 +50,8 @@ const inward_bend = 15
 
 pub type Mishap = went_slack | snapped
 
-// What one stretch of road did to each spoke, and the rim's shape at the end of it.
-pub data Leg { terrain: Terrain, mishaps: [Mishap?; spoke_count], shape: Shape }
+// What one stretch of road did to each spoke, and the wheel at the end of it.
+pub data Leg { terrain: Terrain, mishaps: [Mishap?; spoke_count], tensions: Tensions, shape: Shape }
 
 // `worst_runout` is the furthest that the rim was from true, at the start or after any leg.
 pub data Ride { legs: List<Leg>, worst_runout: Int }
@@ -82,7 +82,7 @@ fn ride_leg(
     }
   }
 
-  Leg { terrain, mishaps, shape: rim.pulled(bare_rim, tensions) }
+  Leg { terrain, mishaps, tensions, shape: rim.pulled(bare_rim, tensions) }
 }
 
 // `uses nothing` keeps chance and the clock out of the ride.

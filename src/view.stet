@@ -1,19 +1,33 @@
-// The title and the keys that frame the screen.
+// Chooses the screen for the scene, and handles the keys that work on every screen.
 import extra/term_ui as ui
 import ./app { App }
+import ./customers
 import ./look
+import ./roadside_screens
 import ./stand_screen
 
 pub fn show(edit app: App) {
   title_line(app)
-  stand_screen.show(edit app)
-  ui.text("↑↓ spoke  ← loosen  → tighten  u undo  q quit", style: look.faint)
+  match app.scene {
+    :arrival => roadside_screens.show_arrival(app.job)
+    :stand => stand_screen.show(edit app)
+    :ride(legs_ridden) => roadside_screens.show_ride(edit app, legs_ridden)
+    :closing => roadside_screens.show_closing(app)
+  }
+
+  if ui.is_pressed(:enter) { app.go_on() }
   if ui.is_pressed(:char('q')) { ui.quit() }
 }
 
 fn title_line(app: App) {
+  progress = if app.scene is :closing {
+    "Closed"
+  } else {
+    "Customer {app.receipts.size + 1} of {customers.all.size}"
+  }
+
   ui.row(gap: 1, () => {
     ui.label("TRUE THE WHEEL", style: look.accent, width: :fill)
-    ui.label("Day {app.day}", style: look.faint)
+    ui.label("Day {app.day} · {progress} · Takings {look.money(app.takings())}", style: look.faint)
   })
 }

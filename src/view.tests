@@ -1,5 +1,6 @@
 // These tests play the game by its keys, with no terminal.
 
+const enter = "\r"
 const up = "\x1b[A"
 const down = "\x1b[B"
 const right = "\x1b[C"
@@ -18,7 +19,11 @@ fn Player.press(edit self, keys: Str) -> Text {
   frame.text()
 }
 
-fn at_the_stand() -> Player { Player.new() }
+fn at_the_stand() -> Player {
+  var player = Player.new()
+  _ = player.press(enter)
+  player
+}
 
 fn stand_after(keys: Str) -> Text {
   var player = at_the_stand()
@@ -70,4 +75,34 @@ test "any keys can be pressed on a screen of any size" (choices: List<u8>, colum
     player.session.advance(1s)
     expect player.press("") succeeds
   }
+}
+
+test "a customer arrives with a story and an order" {
+  var player = Player.new()
+  screen = player.press("")
+  for part in ["Customer 1 of 6", "Nell", "I didn't crash it.", "50 kg", "±0.50 mm", "$8.00"] {
+    expect screen.contains(part)
+  }
+}
+
+test "the ride goes by a leg at a time, and the wheel can't be touched" {
+  var player = at_the_stand()
+  expect not player.press(enter).contains("Smooth lane")
+  before = player.app.job.stand
+  for road in ["Smooth lane", "Gravel", "Smooth lane", "Curb"] {
+    player.session.advance(1s)
+    screen = player.press("lu")
+    expect screen.contains(road) and not screen.contains("Paid")
+  }
+
+  player.session.advance(1s)
+  expect player.press("").contains("Paid $0.00 of $8.00")
+  expect player.app.job.stand == before and player.app.job.waited == 0
+}
+
+test "after six customers the stand closes, and opens again the next day" {
+  (day, next_day) = each((1, 2), (9999, 1))
+  var player = Player.new(day)
+  expect player.press(enter.repeat(4 * 6)).contains("You took $0.00 of a possible $150.00")
+  expect player.press(enter).contains("Day {next_day} · Customer 1 of 6")
 }

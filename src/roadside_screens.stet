@@ -1,0 +1,147 @@
+// The screens on either side of a repair: a customer's arrival, their ride, and the end of the day.
+import extra/term_ui as ui
+import extra/tui { Run }
+import ./app { App, LegsRidden }
+import ./customers
+import ./job { Job, Receipt }
+import ./look { millimeters, money }
+import ./order { Order }
+import ./picture
+import ./ride { Leg, leg_count }
+import ./rim { Shape, Tensions }
+
+const leg_time = 1s
+
+// A smaller screen leaves the picture out, to make room for the words.
+const columns_for_picture = 80
+const rows_for_picture = 17
+
+pub fn show_arrival(job: Job) {
+  order = job.customer.order
+  wheel = job.stand.wheel
+  rusted = wheel.spokes.count(spoke => spoke.condition is :rusted)
+  beside_picture(wheel.shape(), wheel.tensions(), order, () => {
+    ui.label(job.customer.name, style: look.strong)
+    ui.text("“{job.customer.story}”")
+    ui.column(() => {
+      fact("Load", "{order.route.load} kg")
+      fact("Road", order.route.terrain.map(terrain => terrain.title.lower_ascii()).join(", "))
+      fact("Wants", "true within ±{millimeters(order.tolerance)} mm")
+      fact("Rusted", rusted.with_noun("spoke", "spokes"))
+      fact("Fee", "{money(order.fee)}, and a tip if it's quick")
+    })
+  })
+
+  ui.label("Enter put the wheel on the stand  q quit", style: look.faint)
+}
+
+fn fact(name: Str, value: Str) {
+  ui.row(() => {
+    ui.label(name, style: look.faint, width: :fixed(7))
+    ui.text(value, width: :fill)
+  })
+}
+
+fn beside_picture(shape: Shape, tensions: Tensions, order: Order, children: fn()) {
+  style = look.fault_style(rim.runout(shape), order.tolerance)
+  ui.with_size((columns, rows) => ui.row(gap: 1, padding: (0, 1), () => {
+    if columns >= columns_for_picture and rows >= rows_for_picture {
+      picture.show(shape, tensions, style)
+    }
+
+    ui.column(width: :fill, gap: 1, children)
+  }))
+}
+
+pub fn show_ride(edit app: App, legs_ridden: LegsRidden) {
+  order = app.job.customer.order
+  wheel = app.job.stand.wheel
+  receipt = app.job.receipt()
+  legs = receipt.ride.legs[..legs_ridden]
+  is_over = legs_ridden == leg_count
+  (shape, tensions) = if legs.last() is some(leg) {
+    (leg.shape, leg.tensions)
+  } else {
+    (wheel.shape(), wheel.tensions())
+  }
+
+  beside_picture(shape, tensions, order, () => {
+    ui.label(app.job.customer.name, style: look.strong)
+    ui.column(() => {
+      runout_line("Loaded {order.route.load} kg", wheel.shape(), order, "")
+      for leg in legs {
+        runout_line(leg.terrain.title, leg.shape, order, mishap_text(leg))
+      }
+    })
+
+    if is_over { settlement(receipt, order) }
+  })
+
+  ui.label("Enter {if is_over { "carry on" } else { "skip" }}  q quit", style: look.faint)
+  if not is_over and ui.every("leg", leg_time) { app.ride_on() }
+}
+
+fn runout_line(title: Str, shape: Shape, order: Order, remark: Str) {
+  runout = rim.runout(shape)
+  ui.styled_text([
+    Run { text: title.pad_end(14) },
+    Run { text: "{millimeters(runout)} mm  ", style: look.fault_style(runout, order.tolerance) },
+    Run { text: remark, style: look.bad },
+  ])
+}
+
+fn mishap_text(leg: Leg) -> Text {
+  snapped = leg.mishaps.count(mishap => mishap == :snapped)
+  slack = leg.mishaps.count(mishap => mishap == :went_slack)
+  if snapped > 0 { "PING! {snapped} snapped" } else if slack > 0 { "{slack} too slack" } else { "" }
+}
+
+fn settlement(receipt: Receipt, order: Order) {
+  worst = millimeters(receipt.ride.worst_runout)
+  tip = if receipt.tip > 0 { ", and {money(receipt.tip)} tip" } else { "" }
+  ui.text("At its worst it was {worst} mm out, and {millimeters(order.tolerance)} was allowed.")
+  ui.text("“{parting_words(receipt.pay * 100 / order.fee)}”")
+  ui.text("Paid {money(receipt.pay)} of {money(order.fee)}{tip}", style: look.accent)
+}
+
+table parting_words(percent_paid: Int) -> Str {
+  100     => "Like riding on glass!"
+  70..=99 => "There's still a little tick, but it'll get me there."
+  35..=69 => "Is it meant to shimmy like that?"
+  1..=34  => "I think I've lost a filling."
+  else    => "I'll walk, thanks."
+}
+
+pub fn show_closing(app: App) {
+  possible = customers.all.sum(customer => customer.order.fee + customer.order.tip())
+  ui.column(height: :fill, gap: 1, padding: (0, 1), () => {
+    ui.text("The sun goes down, and you fold up the stand.")
+    ui.column(() => {
+      ui.label(ledger_line("Customer", ["Worst mm", "Paid", "Tip"]), style: look.strong)
+      for index, receipt in app.receipts {
+        customer = customers.all[index]
+        worst = receipt.ride.worst_runout
+        line =
+          ledger_line(customer.name, [millimeters(worst), money(receipt.pay), money(receipt.tip)])
+        ui.label(line, style: look.fault_style(worst, customer.order.tolerance))
+      }
+    })
+
+    ui.text("You took {money(app.takings())} of a possible {money(possible)}.", style: look.accent)
+    ui.text(reputation(app.takings() * 100 / possible))
+  })
+
+  ui.label("Enter open again tomorrow  q quit", style: look.faint)
+}
+
+fn ledger_line(name: Str, figures: [Text]) -> Text {
+  name.pad_end(23) + figures.map(figure => figure.pad_start(9)).join("")
+}
+
+table reputation(percent_taken: Int) -> Str {
+  100     => "Riders are bending their wheels on purpose, just to watch you work."
+  80..=99 => "Word is getting around: there's a real wheelwright on this road."
+  50..=79 => "An honest day's work. Most of them will get home."
+  20..=49 => "You can follow your customers by their wavy tracks."
+  else    => "The bus company sends its thanks."
+}
