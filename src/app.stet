@@ -19,9 +19,12 @@ pub type LegsRidden = Int where 0 <= it <= leg_count
 
 pub type Scene = arrival | stand | ride(LegsRidden) | closing
 
+pub type Dialog = help | confirm_ride
+
 pub type App {
   pub readonly day: Day,
   pub readonly scene: Scene = :arrival,
+  pub dialog: Dialog? = none,
   // One for each customer who has left.
   pub readonly receipts: List<Receipt> = [],
   pub readonly job: Job,
@@ -46,11 +49,17 @@ pub fn App.takings(self) -> Cents { @receipts.sum(receipt => receipt.pay + recei
 pub fn App.go_on(edit self) {
   match @scene {
     :arrival => @scene = :stand
-    :stand => @scene = :ride(0)
+    :stand if @job.is_ready() => @start_ride()
+    :stand => @dialog = :confirm_ride
     :ride(legs) if legs < leg_count => @scene = :ride(leg_count)
     :ride(_) => @see_customer_off()
     :closing => self = App.new(@day % last_day + 1)
   }
+}
+
+pub fn App.start_ride(edit self) {
+  @dialog = none
+  @scene = :ride(0)
 }
 
 pub fn App.ride_on(edit self) {

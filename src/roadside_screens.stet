@@ -32,7 +32,7 @@ pub fn show_arrival(job: Job) {
     })
   })
 
-  ui.label("Enter put the wheel on the stand  q quit", style: look.faint)
+  ui.label("Enter put the wheel on the stand  ? how to true a wheel  q quit", style: look.faint)
 }
 
 fn fact(name: Str, value: Str) {

@@ -30,7 +30,7 @@ pub fn show(edit app: App) {
     },
   ])
 
-  ui.text("↑↓ spoke  ← loosen  → tighten  u undo  Enter ride  q quit", style: look.faint)
+  ui.text("↑↓ spoke  ← loosen  → tighten  u undo  Enter ride  ? help  q quit", style: look.faint)
 
   if ui.is_pressed(:up) or is_typed("k") { app.move_by(-1) }
   if ui.is_pressed(:down) or is_typed("j") { app.move_by(1) }

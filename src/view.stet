@@ -2,6 +2,7 @@
 import extra/term_ui as ui
 import ./app { App }
 import ./customers
+import ./dialogs
 import ./look
 import ./roadside_screens
 import ./stand_screen
@@ -17,6 +18,8 @@ pub fn show(edit app: App) {
 
   if ui.is_pressed(:enter) { app.go_on() }
   if ui.is_pressed(:char('q')) { ui.quit() }
+  if ui.is_pressed(:char('?')) { app.dialog = :help }
+  if app.dialog is some(dialog) { dialogs.show(edit app, dialog) }
 }
 
 fn title_line(app: App) {

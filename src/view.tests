@@ -1,6 +1,7 @@
 // These tests play the game by its keys, with no terminal.
 
 const enter = "\r"
+const escape = "\x1b"
 const up = "\x1b[A"
 const down = "\x1b[B"
 const right = "\x1b[C"
@@ -87,7 +88,7 @@ test "a customer arrives with a story and an order" {
 
 test "the ride goes by a leg at a time, and the wheel can't be touched" {
   var player = at_the_stand()
-  expect not player.press(enter).contains("Smooth lane")
+  expect not player.press("{enter}y").contains("Smooth lane")
   before = player.app.job.stand
   for road in ["Smooth lane", "Gravel", "Smooth lane", "Curb"] {
     player.session.advance(1s)
@@ -103,6 +104,26 @@ test "the ride goes by a leg at a time, and the wheel can't be touched" {
 test "after six customers the stand closes, and opens again the next day" {
   (day, next_day) = each((1, 2), (9999, 1))
   var player = Player.new(day)
-  expect player.press(enter.repeat(4 * 6)).contains("You took $0.00 of a possible $150.00")
+  expect player.press("{enter}{enter}y{enter}{enter}".repeat(6))
+    .contains("You took $0.00 of a possible $150.00")
   expect player.press(enter).contains("Day {next_day} · Customer 1 of 6")
+}
+
+test "a wheel that isn't ready goes back only after y" {
+  var player = at_the_stand()
+  expect player.press(enter.repeat(3)).contains("isn't within tolerance")
+  expect player.press(each("n", escape)) == stand_after("")
+}
+
+test "the help fits the screen, and no spoke turns behind it" {
+  var player = at_the_stand()
+  screen = player.press("?l")
+  expect screen.contains("How to true a wheel") and screen.contains("Esc closes this")
+  expect player.press(each("?", enter, escape)) == stand_after("")
+}
+
+test "q quits, even from a dialog" {
+  var player = at_the_stand()
+  _ = player.press(each("q", "?q", "\rq"))
+  expect player.session.has_quit()
 }

@@ -1,0 +1,66 @@
+// The boxes that open on top of a screen.
+import extra/term_ui as ui
+import ./app { App, Dialog }
+import ./look
+import ./wheel
+
+const lessons: List<(Text, Text)> = [
+  (
+    "The aim",
+    "Clear every ! from the table. Each heading gives its limits, and arrows mark the figures that your last turn moved.",
+  ),
+  (
+    "A turn",
+    "Tightening a spoke pulls the rim to its side (L or R) and inward, and slackens its neighbors. Loosening does the reverse.",
+  ),
+  (
+    "Wobble",
+    "Where the rim leans left, tighten an R and loosen an L beside it. Using both keeps the wheel round.",
+  ),
+  (
+    "Roundness",
+    "At a high spot (+) tighten an L and an R, and at a flat spot (-) loosen them. Using both keeps the wheel straight.",
+  ),
+  (
+    "Tension",
+    "On the road, a slack spoke lets the rim bend and a tight one snaps. If most are out, go all around the wheel. Above {wheel.max_tension} a spoke snaps at once, and that can't be undone.",
+  ),
+]
+
+pub fn show(edit app: App, dialog: Dialog) {
+  match dialog {
+    :help => help(edit app)
+    :confirm_ride => confirm_ride(edit app)
+  }
+}
+
+fn help(edit app: App) {
+  ui.dialog("help", "How to true a wheel", width: :fixed(78), gap: 1, () => {
+    for (topic, lesson) in lessons {
+      ui.row(() => {
+        ui.label(topic, style: look.strong, width: :fixed(11))
+        ui.text(lesson, width: :fill)
+      })
+    }
+
+    ui.label("Esc closes this", style: look.faint)
+    if ui.is_pressed(:enter) or ui.is_pressed(:char('?')) { app.dialog = none }
+    ways_out(edit app)
+  })
+}
+
+// Enter doesn't answer this, so that pressing it twice at an arrival can't lose the job.
+fn confirm_ride(edit app: App) {
+  ui.dialog("confirm ride", "Ride it anyway?", gap: 1, () => {
+    ui.text("This wheel isn't within tolerance yet.")
+    ui.label("y ride it  n keep working", style: look.faint)
+    if ui.is_pressed(:char('y')) { app.start_ride() }
+    if ui.is_pressed(:char('n')) { app.dialog = none }
+    ways_out(edit app)
+  })
+}
+
+fn ways_out(edit app: App) {
+  if ui.is_pressed(:escape) { app.dialog = none }
+  if ui.is_pressed(:char('q')) { ui.quit() }
+}
