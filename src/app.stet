@@ -13,7 +13,13 @@ pub const last_day = 9999
 // The same day always brings the same wheels.
 pub type Day = Int where 1 <= it <= last_day
 
-pub type Notice = refused(Position, Refusal) | snapped | undone(Turn) | nothing_to_undo
+pub type Notice =
+  | refused(Position, Refusal)
+  | snapped
+  | undone(Turn)
+  | nothing_to_undo
+  | hint(Turn)
+  | no_hint
 
 pub type LegsRidden = Int where 0 <= it <= leg_count
 
@@ -101,4 +107,17 @@ pub fn App.undo(edit self) {
   @previous_wheel = before
   @selected = turn.spoke
   @notice = :undone(turn)
+}
+
+pub fn App.ask_for_hint(edit self) {
+  // The hint that's already showing isn't charged for again.
+  if @notice is some(:hint(_)) { return }
+
+  turn = @job.ask_for_hint() else {
+    @notice = :no_hint
+    return
+  }
+
+  @selected = turn.spoke
+  @notice = :hint(turn)
 }

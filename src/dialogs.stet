@@ -1,6 +1,7 @@
 // The boxes that open on top of a screen.
 import extra/term_ui as ui
 import ./app { App, Dialog }
+import ./job
 import ./look
 import ./wheel
 
@@ -25,6 +26,7 @@ const lessons: List<(Text, Text)> = [
     "Tension",
     "On the road, a slack spoke lets the rim bend and a tight one snaps. If most are out, go all around the wheel. Above {wheel.max_tension} a spoke snaps at once, and that can't be undone.",
   ),
+  ("The tip", "Press a for advice. It takes {job.hint_cost} turns of the time for a tip."),
 ]
 
 pub fn show(edit app: App, dialog: Dialog) {

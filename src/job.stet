@@ -5,7 +5,10 @@ import ./damage { is_cured_by }
 import ./order { Cents }
 import ./ride { Ride }
 import ./stand { Stand }
-import ./wheel { Turn }
+import ./wheel { Turn, Wheel }
+
+// How many turns of the customer's patience a hint uses up.
+pub const hint_cost = 5
 
 pub type Job {
   pub readonly customer: Customer,
@@ -37,6 +40,43 @@ pub fn Job.turn(edit self, turn: Turn) {
 
 // Undoing takes no time, but doesn't give any back.
 pub fn Job.undo(edit self) -> Turn? { @stand.undo() }
+
+// Returns a turn that brings the wheel closer to its cure and snaps nothing. There's none for a
+// wheel that's ready, or that has lost a spoke, and then asking is free.
+pub fn Job.ask_for_hint(edit self) -> Turn? {
+  claim @stand == old @stand
+  claim if result is some(turn) {
+    @stand.wheel.refusal(turn) is none and not @stand.wheel.would_snap(turn)
+  }
+
+  wheel = @stand.wheel
+  if @is_ready() or wheel.spokes.any(spoke => spoke.condition is :snapped) { return none }
+
+  safe_turns =
+    @turns_toward_cure().filter(turn => wheel.refusal(turn) is none and not wheel.would_snap(turn))
+  hint = try safe_turns.min_by(turn => crookedness(wheel.turned(turn)))
+  @waited += hint_cost
+  hint
+}
+
+// Returns one turn for each spoke that isn't where the cure leaves it.
+fn Job.turns_toward_cure(self) -> List<Turn> {
+  var excess = @stand.turns
+  for turn in @cure { excess[turn.spoke] -= turn.direction.sign }
+
+  var turns = List<Turn>()
+  for spoke, count in excess {
+    if count != 0 {
+      turns.push(Turn { spoke, direction: if count > 0 { :loosen } else { :tighten } })
+    }
+  }
+
+  turns
+}
+
+fn crookedness(wheel: Wheel) -> Int {
+  wheel.shape().sum(offset => offset.wobble.pow(2) + offset.hop.pow(2))
+}
 
 // The tip that the customer will add if the wheel stays within tolerance.
 pub fn Job.tip_on_offer(self) -> Cents {

@@ -45,3 +45,23 @@ test "trying a rusted spoke takes no time" {
   expect job.turn(tighten(rusted)) fails :rusted
   expect job.waited == 0
 }
+
+test "hints true any wheel, even after some meddling" (seed: Int, meddling: [Turn; 12]) {
+  var job = job_for(seed.floor_mod(customers.all.size), seed)
+  for turn in meddling {
+    wheel = job.stand.wheel
+    if wheel.refusal(turn) is none and not wheel.would_snap(turn) { job.turn(turn) }
+  }
+
+  while job.ask_for_hint() is some(turn) { job.turn(turn) }
+  expect job.is_ready()
+}
+
+test "a hint takes five turns' time, and there's none after a snap" {
+  var job = job_for(0, 1)
+  expect job.ask_for_hint() is not none and job.waited == 5
+  while job.stand.wheel.is_sound() { job.turn(tighten(0)) }
+
+  waited = job.waited
+  expect job.ask_for_hint() is none and job.waited == waited
+}

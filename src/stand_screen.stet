@@ -30,13 +30,17 @@ pub fn show(edit app: App) {
     },
   ])
 
-  ui.text("↑↓ spoke  ← loosen  → tighten  u undo  Enter ride  ? help  q quit", style: look.faint)
+  ui.text(
+    "↑↓ spoke  ← loosen  → tighten  u undo  a advice  Enter ride  ? help  q quit",
+    style: look.faint,
+  )
 
   if ui.is_pressed(:up) or is_typed("k") { app.move_by(-1) }
   if ui.is_pressed(:down) or is_typed("j") { app.move_by(1) }
   if ui.is_pressed(:right) or is_typed("l+=") { app.turn(:tighten) }
   if ui.is_pressed(:left) or is_typed("h-") { app.turn(:loosen) }
   if ui.is_pressed(:backspace) or is_typed("u") { app.undo() }
+  if is_typed("a") { app.ask_for_hint() }
 }
 
 fn is_typed(keys: Str) -> Bool {
@@ -87,6 +91,9 @@ fn notice_text(notice: Notice) -> Run {
     :snapped => "PING! A spoke has snapped, and there's no undoing that."
     :undone(turn) => "Undid a quarter turn of spoke {turn.spoke + 1}."
     :nothing_to_undo => "There's no turn that can be undone."
+    :hint(turn) =>
+      "You thumb through the manual. It says to {turn.direction.name} spoke {turn.spoke + 1}."
+    :no_hint => "The manual has nothing to suggest for this wheel."
   }
 
   Run { text, style: if notice is :snapped { look.bad } else { look.accent } }

@@ -127,3 +127,25 @@ test "q quits, even from a dialog" {
   _ = player.press(each("q", "?q", "\rq"))
   expect player.session.has_quit()
 }
+
+test "advice that's still showing isn't charged for twice" {
+  expect stand_after("a").contains("manual") and stand_after("aa") == stand_after("a")
+}
+
+test "a player who takes advice all day gets every fee, but no tips" {
+  var player = Player.new()
+  for _ in customers.all {
+    var screen = player.press(enter)
+    while not screen.contains("Ready to ride.") {
+      advice = player.press("a")
+      expect advice.contains("It says to")
+      screen = player.press(if advice.contains("says to tighten") { right } else { left })
+    }
+
+    expect not screen.contains("!")
+    expect player.press("{enter}{enter}").contains("Like riding on glass!")
+    _ = player.press(enter)
+  }
+
+  expect player.press("").contains("You took $120.00 of a possible $150.00")
+}
