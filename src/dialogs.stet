@@ -26,7 +26,7 @@ const lessons: List<(Text, Text)> = [
     "Tension",
     "On the road, a slack spoke lets the rim bend and a tight one snaps. If most are out, go all around the wheel. Above {wheel.max_tension} a spoke snaps at once, and that can't be undone.",
   ),
-  ("The tip", "Press a for advice. It takes {job.hint_cost} turns of the time for a tip."),
+  ("Stuck?", "Press a for advice. It keeps the customer waiting {job.hint_cost} turns."),
 ]
 
 pub fn show(edit app: App, dialog: Dialog) {
@@ -37,7 +37,7 @@ pub fn show(edit app: App, dialog: Dialog) {
 }
 
 fn help(edit app: App) {
-  ui.dialog("help", "How to true a wheel", width: :fixed(78), gap: 1, () => {
+  ui.dialog("help", "How to true a wheel", width: :fixed(80), gap: 1, () => {
     for (topic, lesson) in lessons {
       ui.row(() => {
         ui.label(topic, style: look.strong, width: :fixed(11))

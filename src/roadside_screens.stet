@@ -93,7 +93,7 @@ fn runout_line(title: Str, shape: Shape, order: Order, remark: Str) {
 fn mishap_text(leg: Leg) -> Text {
   snapped = leg.mishaps.count(mishap => mishap == :snapped)
   slack = leg.mishaps.count(mishap => mishap == :went_slack)
-  if snapped > 0 { "PING! {snapped} snapped" } else if slack > 0 { "{slack} too slack" } else { "" }
+  if snapped > 0 { "PING! {snapped} snapped" } else if slack > 0 { "{slack} slack" } else { "" }
 }
 
 fn settlement(receipt: Receipt, order: Order) {

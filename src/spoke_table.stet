@@ -149,10 +149,20 @@ fn fault_cell(figure: Str, microns: Int, before: Int, tolerance: Tolerance) -> C
   }
 }
 
+// Past the tolerance the scale is fixed, or a fussy customer's bars would all run off the end and
+// hide where the fault peaks.
+const microns_per_half_cell = 200
+
+fn half_cells(microns: Int, tolerance: Tolerance) -> Int {
+  tolerated = 2 * tolerated_cells
+  if microns <= tolerance { return (microns * tolerated).ceil_div(tolerance) }
+  tolerated + (microns - tolerance).ceil_div(microns_per_half_cell)
+}
+
 // Returns a bar that grows from a center line, and covers a dotted one once it's out of tolerance.
 fn fault_gauge(microns: Int, tolerance: Tolerance) -> List<Run> {
   style = look.fault_style(microns, tolerance)
-  halves = (microns.abs() * tolerated_cells * 2).ceil_div(tolerance)
+  halves = half_cells(microns.abs(), tolerance)
   List.filled_by(2 * arm_cells + 1, index => {
     cell = index - arm_cells
     filled = if cell.sign() == microns.sign() { halves - 2 * (cell.abs() - 1) } else { 0 }

@@ -12,6 +12,7 @@ fn gauge(microns: Int) -> Text { fault_gauge(microns, 400).map(run => run.text).
 expect gauge(0) == "    ┊  │  ┊    "
 expect gauge(400) == "    ┊  │██┊    "
 expect gauge(401) == "    ┊  │██▌    "
+expect gauge(2000) == "    ┊  │██████ "
 expect gauge(-250) == "    ┊▐█│  ┊    "
 expect gauge(-9000) == "███████│  ┊    "
 

@@ -115,7 +115,7 @@ fn spoke_advice(wheel: Wheel, spoke: Position) -> Run {
   text = match wheel.spokes[spoke].condition {
     :free => "Tightening this spoke pulls the rim {side} and inward (-)."
     :rusted => "This spoke is rusted solid. Work on the ones around it."
-    :snapped => "This spoke has snapped. The others will have to make up for it."
+    :snapped => "This spoke has snapped. The rim will bend here on the road."
   }
 
   Run { text }
