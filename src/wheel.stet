@@ -1,5 +1,4 @@
 // A wheel, and what a quarter turn of one spoke does to it.
-import arrays
 import ./rim { Offset, Position, Shape, Tensions, around, spoke_count }
 
 // The most that a spoke can bear. Any more snaps it.
@@ -50,12 +49,21 @@ pub fn Wheel.held_true_by(spokes: [Spoke; spoke_count]) -> Wheel {
   }
 
   var wheel = Wheel { bare_rim: [Offset {}; spoke_count], spokes }
-  wheel.bare_rim =
-    arrays.map(wheel.shape(), pull => Offset { wobble: -pull.wobble, hop: -pull.hop })
+  pulls = wheel.shape()
+  for at, pull in pulls {
+    wheel.bare_rim[at] = Offset { wobble: -pull.wobble, hop: -pull.hop }
+  }
+
   wheel
 }
 
-pub fn Wheel.tensions(self) -> Tensions { arrays.map(@spokes, spoke => spoke.tension()) }
+pub fn Wheel.tensions(self) -> Tensions {
+  claim every at, spoke in @spokes { result[at] == spoke.tension() }
+
+  var tensions = [0; spoke_count]
+  for at, spoke in @spokes { tensions[at] = spoke.tension() }
+  tensions
+}
 
 pub fn Wheel.shape(self) -> Shape { rim.pulled(@bare_rim, @tensions()) }
 
