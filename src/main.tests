@@ -36,3 +36,16 @@ test "it says so if there's no terminal" {
   Terminal.attached = false
   expect main() == 1 and Log.lines.any(line => line.contains("can't use the terminal"))
 }
+
+test "a day can be chosen" {
+  run_as_written()
+  Env.arguments = ["42"]
+  Stdin.after(1s, "q")
+  expect main() == 0 and Stdout.out.contains("Day 42")
+}
+
+test "a day that doesn't exist is refused" {
+  run_as_written()
+  Env.arguments = [each("0", "10000", "monday")]
+  expect main() == 2
+}

@@ -1,0 +1,30 @@
+// The proof that a wheel can be trued doesn't say that one ever arrives, so this tries them all.
+test "every wheel of every day arrives, and needs work" {
+  set_time_limit(120s)
+  first_receipt = App.new(1).job.receipt()
+  for served in 0..customers.all.size {
+    receipts = List.filled(served, first_receipt)
+    for day in 1..=last_day { expect not App.at_next_arrival(day, receipts).job.is_ready() }
+  }
+}
+
+test "the next wheel doesn't depend on what was done to the last" (day: Day) {
+  var idle = App.new(day), busy = App.new(day)
+  busy.turn(:tighten)
+  idle.see_customer_off()
+  busy.see_customer_off()
+  expect idle.job.stand == busy.job.stand
+}
+
+test "a quick, true repair adds its fee and its tip to the takings" {
+  var app = App.new(1)
+  while not app.job.is_ready() {
+    // Asking a copy for advice doesn't keep the real customer waiting.
+    var rehearsal = copy app.job
+    turn = rehearsal.ask_for_hint() else panic("no advice")
+    app.job.turn(turn)
+  }
+
+  app.see_customer_off()
+  expect app.takings() == 1000
+}
