@@ -13,3 +13,14 @@
 5. A straighter ride never pays less.
 6. A rusted spoke never turns.
 7. Tightening a spoke pulls the rim to its side and toward the hub, and slackens its neighbors.
+
+## Other rules
+- "Within tolerance" covers wobble and roundness at every spoke, and a range of tensions that's safe for the customer's load and road.
+- Pay goes by the worst wobble or hop at any point of the ride. It falls evenly from the whole fee at the tolerance to nothing at three times that, and every wheel arrives at least that bent.
+- The tip is a quarter of the fee, for a ride that stays within tolerance after a wait that's within the customer's patience.
+- A quarter turn costs one turn of patience, and advice five. Undo and a refused turn cost none, and undo gives none back.
+- Loosening a spoke tightens its neighbors, and can snap one, even a rusted one. The stand warns of any turn that would snap a spoke, but allows it.
+- A spoke with no tension can't be loosened further.
+- A snapped spoke holds nothing on the road, so it nearly always costs the whole fee. There's no advice for such a wheel.
+- A wheel that isn't ready is ridden only after the player confirms it.
+- Nothing is saved. Takings start again each day, and day 1 follows day 9,999.
