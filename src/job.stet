@@ -87,6 +87,8 @@ pub data Receipt { ride: Ride, pay: Cents, tip: Cents }
 
 // Loads the wheel as it stands, rides it and settles up.
 pub fn Job.receipt(self) -> Receipt uses nothing {
+  claim result.ride == @customer.order.route.ride(@stand.wheel.bare_rim, @stand.wheel.tensions())
+  claim result.pay == @customer.order.pay(result.ride.worst_runout)
   claim if @is_ready() {
     result.pay == @customer.order.fee and result.tip == @tip_on_offer()
   }
