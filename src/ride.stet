@@ -66,7 +66,7 @@ fn ride_leg(
     bare_rim == old bare_rim and tensions == old tensions
   }
 
-  claim result.shape == rim.pulled(bare_rim, tensions)
+  claim result.terrain == terrain and result.shape == rim.pulled(bare_rim, tensions)
 
   safe = safe_range(load, terrain)
   var mishaps: [Mishap?; spoke_count] = [none; spoke_count]
@@ -92,12 +92,23 @@ pub fn Route.ride(self, bare_rim: Shape, tensions: Tensions) -> Ride uses nothin
     result.worst_runout == rim.runout(rim.pulled(bare_rim, tensions))
   }
 
+  // Every leg of the route is ridden, in order.
+  claim result.legs.size == leg_count
+  claim every index, leg in result.legs { leg.terrain == @terrain[index] }
+
   // A lucky knock can't make a wheel count as straighter than it was.
   claim result.worst_runout >= rim.runout(rim.pulled(bare_rim, tensions))
+  claim every leg in result.legs { result.worst_runout >= rim.runout(leg.shape) }
+
+  // Nor does it count as worse than it ever was.
+  claim result.worst_runout == rim.runout(rim.pulled(bare_rim, tensions))
+    or any leg in result.legs { result.worst_runout == rim.runout(leg.shape) }
 
   var ridden_rim = bare_rim, ridden_tensions = tensions
   var ride = Ride { legs: [], worst_runout: rim.runout(rim.pulled(bare_rim, tensions)) }
-  for terrain in @terrain {
+  for done, terrain in @terrain {
+    invariant ride.legs.size == done
+    invariant every index, leg in ride.legs { leg.terrain == @terrain[index] }
     invariant if tensions.all(tension => @safe_range().has(tension)) {
       ridden_rim == bare_rim
         and ridden_tensions == tensions

@@ -40,3 +40,12 @@ test "a tight spoke snaps at the pothole, and holds nothing up after that" {
 test "a straight wheel that's slack all over doesn't stay straight" {
   expect route.ride(straight, [50; spoke_count]).worst_runout == 1440
 }
+
+test "the worst point of a ride counts, even if later legs knock the rim straighter" {
+  var tensions = [100; spoke_count]
+  tensions[0] = 135
+  tensions[1] = 135
+  ride = route.ride(straight, tensions)
+  expect ride.legs.map(leg => rim.runout(leg.shape)) == [1750, 1750, 5000, 4400, 3800]
+  expect ride.worst_runout == 5000
+}
