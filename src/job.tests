@@ -1,4 +1,4 @@
-import ./fixtures { tighten }
+import ./fixtures { even_wheel, sample_order, tighten }
 
 fn job_for(customer: Size, seed: Int) -> Job {
   var rng = random.new(seed)
@@ -28,6 +28,15 @@ test "every customer can be made to pay in full, and tip" (seed: Int) {
 test "a wheel that's handed straight back earns nothing" {
   receipt = job_for(0, 1).receipt()
   expect receipt.pay == 0 and receipt.tip == 0
+}
+
+test "a wheel that's a little slack isn't ready, but earns the tip if it stays within tolerance" {
+  (tension, runout, pay, tip) = each((79, 30, 1000, 250), (68, 360, 1000, 250), (67, 420, 975, 0))
+  customer = Customer { ..customers.all[0], order: sample_order }
+  job = Job { customer, stand: Stand.new(even_wheel(tension)), patience: 10, cure: [] }
+  receipt = job.receipt()
+  expect not job.is_ready()
+  expect (receipt.ride.worst_runout, receipt.pay, receipt.tip) == (runout, pay, tip)
 }
 
 test "one turn too many loses the tip, but none of the fee" {
