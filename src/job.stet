@@ -20,6 +20,10 @@ pub type Job {
   // One way to true the wheel as it arrived.
   cure: List<Turn>,
 }
+  // The terms of a job never change, and nothing gives the customer their time back.
+  claim every method {
+    @customer == old @customer and @patience == old @patience and @waited >= old @waited
+  }
 
 pub fn Job.new(customer: Customer, edit rng: Rng) -> Job {
   claim is_cured_by(result.stand.wheel, result.cure, result.customer.order)
@@ -35,17 +39,28 @@ pub fn Job.new(customer: Customer, edit rng: Rng) -> Job {
 pub fn Job.is_ready(self) -> Bool { @customer.order.accepts(@stand.wheel) }
 
 pub fn Job.turn(edit self, turn: Turn) {
+  claim fails == ((old @stand.wheel).refusal(turn) is not none)
+  claim if fails { identical(self, old self) }
+  claim if succeeds {
+    @stand.wheel == (old @stand.wheel).turned(turn) and @waited == old @waited + 1
+  }
+
   @stand.turn(turn)
   @waited += 1
 }
 
 // Undoing takes no time, but doesn't give any back.
-pub fn Job.undo(edit self) -> Turn? { @stand.undo() }
+pub fn Job.undo(edit self) -> Turn? {
+  claim @waited == old @waited
+
+  @stand.undo()
+}
 
 // Returns a turn that brings the wheel closer to its cure and snaps nothing. There's none for a
 // wheel that's ready, or that has lost a spoke, and then asking is free.
 pub fn Job.ask_for_hint(edit self) -> Turn? {
   claim @stand == old @stand
+  claim @waited == old @waited + if result is none { 0 } else { 5 }
   claim if result is some(turn) {
     @stand.wheel.refusal(turn) is none and not @stand.wheel.would_snap(turn)
   }
@@ -124,6 +139,25 @@ pub fn Job.receipt(self) -> Receipt uses nothing {
   ride = order.route.ride(@stand.wheel.bare_rim, @stand.wheel.tensions())
   tip = if ride.worst_runout <= order.tolerance { @tip_on_offer() } else { 0 }
   Receipt { pay: order.pay(ride.worst_runout), tip, ride }
+}
+
+// Any job can be finished for the whole fee and the tip. This makes the cure by the same calls as a
+// player's turns, so it holds for what a turn really costs, and for what the stand really allows.
+pub fn cure_earns_fee_and_tip(customer: Customer, edit rng: Rng) -> Bool {
+  claim succeeds and result
+
+  var job = Job.new(customer, edit rng)
+  var remaining = copy job.cure
+  while remaining.pop() is some(turn) {
+    invariant job.customer == customer and job.waited + remaining.size <= job.patience
+    invariant is_cured_by(job.stand.wheel, remaining, customer.order)
+
+    job.turn(turn)
+    if not job.stand.wheel.is_sound() { return false }
+  }
+
+  receipt = job.receipt()
+  job.is_ready() and receipt.pay == customer.order.fee and receipt.tip == customer.order.fee / 4
 }
 
 // The turns that were made, their order and the time that they took make no difference.
