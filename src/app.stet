@@ -40,6 +40,8 @@ pub type App {
   // What came of the player's last action, if it's worth a word.
   pub readonly notice: Notice? = none,
 }
+  // Only a turn, an undo or the next customer changes what's on the stand.
+  claim every method except [turn, undo, go_on, see_customer_off] { @job.stand == old @job.stand }
 
 pub fn App.new(day: Day) -> App { App.at_next_arrival(day, []) }
 
@@ -53,6 +55,9 @@ pub fn App.takings(self) -> Cents { @receipts.sum(receipt => receipt.pay + recei
 
 // Goes on to the next scene. During a ride, it skips to the end.
 pub fn App.go_on(edit self) {
+  // The wheel that's ridden is the one that the player left.
+  claim old @scene == :ride(leg_count) or old @scene == :closing or identical(@job, old @job)
+
   match @scene {
     :arrival => @scene = :stand
     :stand if @job.is_ready() => @start_ride()
@@ -87,6 +92,13 @@ pub fn App.move_by(edit self, steps: Int) {
 }
 
 pub fn App.turn(edit self, direction: Direction) {
+  spec turn = Turn { spoke: old @selected, direction }
+  claim if (old @job.stand.wheel).refusal(turn) is none {
+    @job.stand.wheel == (old @job.stand.wheel).turned(turn) and @job.waited == old @job.waited + 1
+  } else {
+    identical(@job, old @job)
+  }
+
   before = @job.stand.wheel
   @job.turn(Turn { spoke: @selected, direction }) catch reason {
     @notice = :refused(@selected, reason)
@@ -98,6 +110,9 @@ pub fn App.turn(edit self, direction: Direction) {
 }
 
 pub fn App.undo(edit self) {
+  claim @job.waited == old @job.waited
+  claim if (old @job.stand.history).is_empty() { identical(@job, old @job) }
+
   before = @job.stand.wheel
   turn = @job.undo() else {
     @notice = :nothing_to_undo
@@ -120,4 +135,22 @@ pub fn App.ask_for_hint(edit self) {
 
   @selected = turn.spoke
   @notice = :hint(turn)
+}
+
+// Undo takes back a turn that snapped nothing. `later` is the game at any time when the stand is as
+// that turn left it, so this covers moves, advice, and other turns that have been undone since.
+pub fn undo_restores(app: App, direction: Direction, later: App) -> Bool {
+  claim result
+
+  before = app.job.stand
+  if before.wheel.refusal(Turn { spoke: app.selected, direction }) is not none { return true }
+
+  var turned = copy app
+  turned.turn(direction)
+  after = turned.job.stand
+  if after.wheel.has_snapped_since(before.wheel) or later.job.stand != after { return true }
+
+  var undone = copy later
+  undone.undo()
+  undone.job.stand == before
 }

@@ -52,6 +52,11 @@ pub fn Job.turn(edit self, turn: Turn) {
 // Undoing takes no time, but doesn't give any back.
 pub fn Job.undo(edit self) -> Turn? {
   claim @waited == old @waited
+  claim if (old @stand.history).last() is some(step) {
+    result == step.turn and @stand.wheel == step.before
+  } else {
+    result is none and @stand == old @stand
+  }
 
   @stand.undo()
 }
