@@ -1,6 +1,7 @@
 # Notes
 
 ## Open questions about the spec
+- Should rule 7 hold for a spoke that has gone slack? Today it doesn't. A turn that only takes up slack still eases the neighbors, so the rim moves away from the hub there, by up to 0.08 mm. That's kept, since the spec has every quarter turn move the rim and slacken the neighbors.
 - What does undo do once a spoke has snapped? Here a snap is final: neither that turn nor any before it can be undone, though later turns can. There are no spare spokes.
 - Does "every wheel can be brought within tolerance" still hold after a snap? Here it's a promise about the wheel as it arrives.
 - What does it cost to keep a customer waiting? Here it costs only a tip, and waiting is counted in turns of the wrench, not by the clock. The fee depends on the ride alone.

@@ -47,6 +47,29 @@ pub spec fn hop_from(tensions: Tensions, at: Position) -> Int {
   -range_list(0, spoke_count).sum(spoke => inward_pull[distance(spoke, at)] * tensions[spoke])
 }
 
+// How far the rim moves at one place, when only one spoke's tension changes.
+pub proof fn one_tension_changes(before: Tensions, after: Tensions, spoke: Position, at: Position) {
+  require every other in 0..spoke_count { other == spoke or after[other] == before[other] }
+
+  spec gain = after[spoke] - before[spoke]
+  claim wobble_from(after, at) - wobble_from(before, at)
+    == side_of(spoke).sign * sideways_pull[distance(spoke, at)] * gain
+  claim hop_from(after, at) - hop_from(before, at) == -inward_pull[distance(spoke, at)] * gain
+
+  sum_differs_at(
+    range_list(0, spoke_count),
+    spoke,
+    other => side_of(other).sign * sideways_pull[distance(other, at)] * before[other],
+    other => side_of(other).sign * sideways_pull[distance(other, at)] * after[other],
+  )
+  sum_differs_at(
+    range_list(0, spoke_count),
+    spoke,
+    other => inward_pull[distance(other, at)] * before[other],
+    other => inward_pull[distance(other, at)] * after[other],
+  )
+}
+
 // Returns how far all the spokes together move the rim at one place.
 fn pull_at(tensions: Tensions, at: Position) -> Offset {
   claim result.wobble == wobble_from(tensions, at) and result.hop == hop_from(tensions, at)

@@ -113,6 +113,7 @@ fn spoke_advice(wheel: Wheel, spoke: Position) -> Run {
 
   side = rim.side_of(spoke).name
   text = match wheel.spokes[spoke].condition {
+    :free if wheel.spokes[spoke].tension() == 0 => "This spoke is slack. Tighten it until it pulls."
     :free => "Tightening this spoke pulls the rim {side} and inward (-)."
     :rusted => "This spoke is rusted solid. Work on the ones around it."
     :snapped => "This spoke has snapped. The rim will bend here on the road."

@@ -60,6 +60,14 @@ test "there's a warning before a snap, and no undo after it" {
   expect player.press("kl").contains("nothing left of spoke 1")
 }
 
+test "the stand doesn't promise that a slack spoke will pull the rim" {
+  // Spoke 1 arrives at 97, so twelve turns leave it at 1.
+  var player = at_the_stand()
+  expect player.press("h".repeat(12)).contains("pulls the rim left and inward")
+  expect player.press("h").contains("This spoke is slack.")
+  expect player.press("h").contains("Spoke 1 is already slack.")
+}
+
 test "the customer's patience runs out" {
   var player = at_the_stand()
   for _ in 1..player.app.job.patience { _ = player.press("lu") }

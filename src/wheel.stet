@@ -68,6 +68,11 @@ pub fn Wheel.tensions(self) -> Tensions {
 pub fn Wheel.shape(self) -> Shape { rim.pulled(@bare_rim, @tensions()) }
 
 pub fn Wheel.refusal(self, turn: Turn) -> Refusal? {
+  // A free spoke can always be tightened, and loosened for as long as it's pulling.
+  claim (result is none)
+    == (@spokes[turn.spoke].condition is :free
+      and (turn.direction is :tighten or @spokes[turn.spoke].stretch > 0))
+
   spoke = @spokes[turn.spoke]
   match spoke.condition {
     :rusted => :rusted
@@ -81,6 +86,12 @@ pub fn Wheel.refusal(self, turn: Turn) -> Refusal? {
 pub fn Wheel.turned(self, turn: Turn) -> Wheel {
   // Every caller has to show this, so nothing in the program turns a rusted spoke.
   proved require @spokes[turn.spoke].condition is :free
+
+  // A spoke's condition changes only by snapping, and only above the limit.
+  claim every at, spoke in result.spokes {
+    spoke.condition == @spokes[at].condition
+      or (spoke.condition is :snapped and spoke.stretch > 160)
+  }
 
   sign = turn.direction.sign
   previous = around(turn.spoke, -1)
@@ -118,4 +129,34 @@ pub proof fn turning_back_restores(wheel: Wheel, turn: Turn) {
 
   claim wheel.turned(turn).refusal(turn.reversed()) is none
   claim wheel.turned(turn).turned(turn.reversed()) == wheel
+}
+
+// Tightening pulls the rim to the spoke's side and toward the hub, and slackens its neighbors.
+// Loosening does the reverse. A spoke with slack to take up is left out (see NOTES.md).
+pub proof fn turning_pulls_the_rim(wheel: Wheel, turn: Turn) {
+  require wheel.spokes[turn.spoke].condition is :free
+  require not wheel.turned(turn).has_snapped_since(wheel)
+  require wheel.spokes[turn.spoke].stretch >= 0, wheel.turned(turn).spokes[turn.spoke].stretch >= 0
+
+  spec at = turn.spoke
+  spec sign = if turn.direction is :tighten { 1 } else { -1 }
+  spec after = wheel.turned(turn)
+  claim sign * rim.side_of(at).sign * (after.shape()[at].wobble - wheel.shape()[at].wobble) > 0
+  claim sign * (after.shape()[at].hop - wheel.shape()[at].hop) < 0
+  claim every other in 0..spoke_count {
+    gain = sign * (after.spokes[other].tension() - wheel.spokes[other].tension())
+    match rim.distance(at, other) {
+      0 => gain > 0
+      1 => gain < 0 or (gain == 0 and wheel.spokes[other].tension() == 0)
+      else => gain == 0
+    }
+  }
+
+  // Change the three tensions one at a time.
+  previous = around(at, -1)
+  first = wheel.tensions().with_item_at(at, after.tensions()[at])
+  second = first.with_item_at(previous, after.tensions()[previous])
+  rim.one_tension_changes(wheel.tensions(), first, at, at)
+  rim.one_tension_changes(first, second, previous, at)
+  rim.one_tension_changes(second, after.tensions(), around(at, 1), at)
 }

@@ -50,3 +50,12 @@ test "a turn there and back leaves slack neighbors slack" {
   wheel = even_wheel(0).turned(tighten(4))
   expect wheel.tensions()[5] == 0 and wheel.turned(loosen(4)) == even_wheel(0)
 }
+
+test "taking up a spoke's slack only eases its neighbors, which lets the rim out" {
+  var wheel = even_wheel(100)
+  wheel.spokes[4].stretch = -8
+  after = wheel.turned(tighten(4))
+  expect after.tensions()[3..6] == [98, 0, 98]
+  expect wheel.shape()[4] == Offset { wobble: 2000, hop: 3000 }
+  expect after.shape()[4] == Offset { wobble: 1940, hop: 3080 }
+}
