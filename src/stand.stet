@@ -11,6 +11,25 @@ pub type Stand {
   // The turns since the last snap, oldest first.
   pub readonly history: List<Step> = [],
 }
+  // No undo leads to another rim, or to other rusted or snapped spokes.
+  claim every step in @history {
+    step.before.bare_rim == @wheel.bare_rim
+      and @wheel.spokes[step.turn.spoke].condition is :free
+      and every at, spoke in step.before.spokes { spoke.condition == @wheel.spokes[at].condition }
+  }
+
+  claim every method { @wheel.bare_rim == old @wheel.bare_rim }
+
+  // A rusted or snapped spoke never turns, and is never mended.
+  claim every method {
+    every at, spoke in old @wheel.spokes {
+      if spoke.condition is not :free {
+        @turns[at] == (old @turns)[at]
+          and (@wheel.spokes[at].condition == spoke.condition
+            or @wheel.spokes[at].condition is :snapped)
+      }
+    }
+  }
 
 pub fn Stand.new(wheel: Wheel) -> Stand { Stand { wheel } }
 

@@ -60,6 +60,17 @@ test "there's a warning before a snap, and no undo after it" {
   expect player.press("kl").contains("nothing left of spoke 1")
 }
 
+test "a rusted spoke won't budge, and trying it takes no time" {
+  var player = Player.new()
+  _ = player.press("{enter}{enter}y{enter}{enter}{enter}")
+  before = player.app.job
+  rusted =
+    before.stand.wheel.spokes.find_where(spoke => spoke.condition is :rusted) else panic("no rust")
+  expect player.press("j".repeat(rusted)).contains("This spoke is rusted solid.")
+  expect player.press(each(left, right)).contains("Spoke {rusted + 1} won't budge.")
+  expect player.app.job == before
+}
+
 test "the stand doesn't promise that a slack spoke will pull the rim" {
   // Spoke 1 arrives at 97, so twelve turns leave it at 1.
   var player = at_the_stand()
