@@ -43,9 +43,17 @@ pub type App {
   // Only a turn, an undo or the next customer changes what's on the stand.
   claim every method except [turn, undo, go_on, see_customer_off] { @job.stand == old @job.stand }
 
+  claim every method except [go_on, see_customer_off] { @receipts == old @receipts }
+
 pub fn App.new(day: Day) -> App { App.at_next_arrival(day, []) }
 
 fn App.at_next_arrival(day: Day, take receipts: List<Receipt>) -> App {
+  claim result.receipts == old receipts
+    and result.job.customer == customers.all[result.receipts.size]
+
+  // Every turn takes time, so the wheel is as `Job.new` made it, and can be trued.
+  claim result.job.waited == 0
+
   var rng = random.stream(day, receipts.size)
   job = Job.new(customers.all[receipts.size], edit rng)
   App { day, receipts, previous_wheel: job.stand.wheel, job }
@@ -57,6 +65,15 @@ pub fn App.takings(self) -> Cents { @receipts.sum(receipt => receipt.pay + recei
 pub fn App.go_on(edit self) {
   // The wheel that's ridden is the one that the player left.
   claim old @scene == :ride(leg_count) or old @scene == :closing or identical(@job, old @job)
+
+  // Each customer pays once, as they leave, and for that wheel. A new day starts with nothing.
+  claim if old @scene == :ride(leg_count) {
+    @receipts == old @receipts + [(old @job).receipt()]
+  } else if old @scene == :closing {
+    @receipts.is_empty()
+  } else {
+    @receipts == old @receipts
+  }
 
   match @scene {
     :arrival => @scene = :stand

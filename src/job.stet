@@ -26,6 +26,7 @@ pub type Job {
   }
 
 pub fn Job.new(customer: Customer, edit rng: Rng) -> Job {
+  claim result.customer == customer and result.waited == 0
   claim is_cured_by(result.stand.wheel, result.cure, result.customer.order)
 
   // The tip can always be earned.
