@@ -1,4 +1,5 @@
 // These tests play the game by its keys, with no terminal.
+import ./rim
 
 const enter = "\r"
 const escape = "\x1b"
@@ -19,6 +20,21 @@ fn Player.press(edit self, keys: Str) -> Text {
   frame = @session.render((edit provider) => with ui.View = edit provider { show(edit @app) })
   frame.text()
 }
+
+// Returns the keys for the turn that advice would give. It asks a copy, so nobody is kept waiting.
+fn Player.advised_keys(self) -> Text? {
+  var rehearsal = copy @app.job
+  turn = try rehearsal.ask_for_hint()
+  moves = down.repeat((turn.spoke - @app.selected).floor_mod(16))
+  moves + if turn.direction is :tighten { right } else { left }
+}
+
+fn Player.true_the_wheel(edit self) {
+  while @advised_keys() is some(keys) { _ = @press(keys) }
+}
+
+// Rides the wheel whether or not it's ready, and returns the screen at the end of the ride.
+fn Player.ride(edit self) -> Text { @press("{enter}y{enter}") }
 
 fn at_the_stand() -> Player {
   var player = Player.new()
@@ -167,4 +183,56 @@ test "a player who takes advice all day gets every fee, but no tips" {
   }
 
   expect player.press("").contains("You took $120.00 of a possible $150.00")
+}
+
+test "a quick, true repair shows the fee and the tip" {
+  var player = at_the_stand()
+  player.true_the_wheel()
+  expect player.ride().contains("Paid $8.00 of $8.00, and $2.00 tip\n")
+  expect player.press(enter).contains("Customer 2 of 6 · Takings $10.00")
+}
+
+test "a half-done repair shows its runout and part of the fee, with no tip" {
+  var player = at_the_stand()
+  _ = player.press("jjjhhjl")
+  screen = player.ride()
+  for part in ["it was 0.96 mm out", "0.50 was allowed", "shimmy", "Paid $4.35 of $8.00\n"] {
+    expect screen.contains(part)
+  }
+}
+
+test "the ledger has each customer's runout, pay and tip" {
+  var player = at_the_stand()
+  _ = player.press("jjjhhjl")
+  _ = player.ride()
+  _ = player.press("{enter}{enter}")
+  player.true_the_wheel()
+  trued = look.millimeters(rim.runout(player.app.job.stand.wheel.shape()))
+  _ = player.ride()
+  screen = player.press(enter + "{enter}{enter}y{enter}{enter}".repeat(4))
+  expect screen.lines()[4..13] == [
+    "Customer                Worst mm     Paid      Tip",
+    "Nell, late for school       0.96    $4.35    $0.00",
+    "Osei, the mail carrier      {trued}   $12.00    $3.00",
+    "Marta, the baker            2.22    $0.00    $0.00",
+    "Finn, who owns a wrench    10.27    $0.00    $0.00",
+    "Old Tam, from the farm      1.09    $0.00    $0.00",
+    "Ines, leading the race      2.09    $0.00    $0.00",
+    "",
+    "You took $19.35 of a possible $150.00.",
+  ]
+}
+
+test "a perfect day takes all that's possible" {
+  var player = Player.new()
+  for _ in customers.all {
+    _ = player.press(enter)
+    player.true_the_wheel()
+    _ = player.ride()
+    _ = player.press(enter)
+  }
+
+  screen = player.press("")
+  expect screen.contains("You took $150.00 of a possible $150.00.")
+  expect screen.contains("just to watch you work")
 }
