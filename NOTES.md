@@ -23,5 +23,6 @@
 - Loosening a spoke tightens its neighbors, and can snap one, even a rusted one. The stand warns of any turn that would snap a spoke, but allows it.
 - A spoke with no tension can't be loosened further.
 - A snapped spoke holds nothing on the road, so it nearly always costs the whole fee. There's no advice for such a wheel.
+- Advice gives a turn only if following it to the end would true the wheel. On a wheel that's too tight for that, it says to undo. Advice that gives no turn is free.
 - A wheel that isn't ready is ridden only after the player confirms it.
 - Nothing is saved. Takings start again each day, and day 1 follows day 9,999.

@@ -20,6 +20,7 @@ pub type Notice =
   | nothing_to_undo
   | hint(Turn)
   | no_hint
+  | undo_advised
 
 pub type LegsRidden = Int where 0 <= it <= leg_count
 
@@ -146,7 +147,8 @@ pub fn App.ask_for_hint(edit self) {
   if @notice is some(:hint(_)) { return }
 
   turn = @job.ask_for_hint() else {
-    @notice = :no_hint
+    is_past_advice = @job.is_ready() or @job.stand.wheel.has_lost_a_spoke()
+    @notice = if is_past_advice { :no_hint } else { :undo_advised }
     return
   }
 

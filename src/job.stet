@@ -63,7 +63,7 @@ pub fn Job.undo(edit self) -> Turn? {
 }
 
 // Returns a turn that brings the wheel closer to its cure and snaps nothing. There's none for a
-// wheel that's ready, or that has lost a spoke, and then asking is free.
+// wheel that's ready, that has lost a spoke or that hints can't finish, and then asking is free.
 pub fn Job.ask_for_hint(edit self) -> Turn? {
   claim @stand == old @stand
   claim @waited == old @waited + if result is none { 0 } else { 5 }
@@ -71,14 +71,30 @@ pub fn Job.ask_for_hint(edit self) -> Turn? {
     @stand.wheel.refusal(turn) is none and not @stand.wheel.would_snap(turn)
   }
 
+  hint = try @next_hint()
+  if not @hints_would_finish() { return none }
+  @waited += hint_cost
+  hint
+}
+
+fn Job.next_hint(self) -> Turn? {
   wheel = @stand.wheel
-  if @is_ready() or wheel.spokes.any(spoke => spoke.condition is :snapped) { return none }
+  if @is_ready() or wheel.has_lost_a_spoke() { return none }
 
   safe_turns =
     @turns_toward_cure().filter(turn => wheel.refusal(turn) is none and not wheel.would_snap(turn))
-  hint = try safe_turns.min_by(turn => crookedness(wheel.turned(turn)))
-  @waited += hint_cost
-  hint
+  safe_turns.min_by(turn => crookedness(wheel.turned(turn)))
+}
+
+// On a very tight wheel, hints can end at two neighbors that would each snap if the other were
+// loosened. So this follows them all on a copy, before the player pays for the first.
+fn Job.hints_would_finish(self) -> Bool {
+  var rehearsal = copy self
+  while rehearsal.next_hint() is some(turn) {
+    rehearsal.turn(turn) catch _ { panic("a hint is never refused") }
+  }
+
+  rehearsal.is_ready()
 }
 
 // Returns one turn for each spoke that isn't where the cure leaves it.

@@ -66,6 +66,22 @@ test "hints true any wheel, even after some meddling" (seed: Int, meddling: [Tur
   expect job.is_ready()
 }
 
+test "hints never run out partway, however tight the wheel" (seed: Int, last: rim.Position) {
+  set_time_limit(120s)
+  var job = job_for(seed.floor_mod(customers.all.size), seed)
+  for _ in 0..20 {
+    for spoke in 0..=last {
+      wheel = job.stand.wheel
+      turn = tighten(spoke)
+      if wheel.refusal(turn) is none and not wheel.would_snap(turn) { job.turn(turn) }
+    }
+  }
+
+  while not job.is_ready() and job.ask_for_hint() is none { expect job.undo() is not none }
+  while job.next_hint() is some(turn) { job.turn(turn) }
+  expect job.is_ready()
+}
+
 test "a hint takes five turns' time, and there's none after a snap" {
   var job = job_for(0, 1)
   expect job.ask_for_hint() is not none and job.waited == 5

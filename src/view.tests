@@ -167,6 +167,26 @@ test "advice that's still showing isn't charged for twice" {
   expect stand_after("a").contains("manual") and stand_after("aa") == stand_after("a")
 }
 
+test "advice says to undo when it has no safe way forward, and then trues the wheel" {
+  var player = Player.new(9)
+  _ = player.press(enter + "ljljljljlkkkk".repeat(11))
+  expect player.press("a").contains("says to undo") and player.app.job.waited == 55
+
+  for _ in 0..55 {
+    if not player.press("ua").contains("says to undo") { break }
+  }
+
+  player.true_the_wheel()
+  expect player.press("").contains("Ready to ride.")
+}
+
+test "there's no advice for a wheel that's ready, or that has lost a spoke" {
+  var player = at_the_stand()
+  player.true_the_wheel()
+  expect player.press("a").contains("nothing to suggest")
+  expect stand_after("lllllllla").contains("nothing to suggest")
+}
+
 test "a player who takes advice all day gets every fee, but no tips" {
   var player = Player.new()
   for _ in customers.all {

@@ -116,6 +116,8 @@ pub fn Wheel.has_snapped_since(self, before: Wheel) -> Bool {
   false
 }
 
+pub fn Wheel.has_lost_a_spoke(self) -> Bool { @spokes.any(spoke => spoke.condition is :snapped) }
+
 pub fn Wheel.would_snap(self, turn: Turn) -> Bool {
   @refusal(turn) is none and @turned(turn).has_snapped_since(self)
 }
