@@ -119,6 +119,12 @@ pub fn Wheel.has_snapped_since(self, before: Wheel) -> Bool {
 pub fn Wheel.has_lost_a_spoke(self) -> Bool { @spokes.any(spoke => spoke.condition is :snapped) }
 
 pub fn Wheel.would_snap(self, turn: Turn) -> Bool {
+  // Advice and the stand's warning rely on this: a turn that it passes changes no spoke's
+  // condition.
+  claim if @refusal(turn) is none and not result {
+    every at, spoke in @turned(turn).spokes { spoke.condition == @spokes[at].condition }
+  }
+
   @refusal(turn) is none and @turned(turn).has_snapped_since(self)
 }
 
