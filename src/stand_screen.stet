@@ -80,7 +80,7 @@ fn verdict(job: Job) -> Run {
   ]
 
   parts = faults.filter(((_, count)) => count > 0).map(((name, count)) => "{count} in {name}")
-  Run { text: "Figures still out of tolerance (!): {parts.join(", ")}.", style: look.poor }
+  Run { text: "Still out of tolerance (!): {parts.join(", ")}.", style: look.poor }
 }
 
 fn notice_text(notice: Notice) -> Run {

@@ -1,4 +1,5 @@
 // These tests play the game by its keys, with no terminal.
+import ./model { Model }
 import ./rim
 
 const enter = "\r"
@@ -93,6 +94,14 @@ test "the stand doesn't promise that a slack spoke will pull the rim" {
   expect player.press("h".repeat(12)).contains("pulls the rim left and inward")
   expect player.press("h").contains("This spoke is slack.")
   expect player.press("h").contains("Spoke 1 is already slack.")
+}
+
+test "all the spokes fit at 80 by 24, however many figures are out" {
+  var player = Player.new(19)
+  _ = player.press("{enter}{enter}y{enter}{enter}".repeat(2) + enter)
+  screen = player.press("hhhhhkhhhhhhhhh")
+  expect screen.contains("\n  1 L ") and screen.contains("\n>16  R")
+  expect screen.contains("11 in tension, 11 in wobble, 10 in roundness.")
 }
 
 test "the customer's patience runs out" {
@@ -255,4 +264,101 @@ test "a perfect day takes all that's possible" {
   screen = player.press("")
   expect screen.contains("You took $150.00 of a possible $150.00.")
   expect screen.contains("just to watch you work")
+}
+
+type Served = Int where 0 <= it < 6
+type Presses = Int where 1 <= it <= 14
+
+table Action | key: Str {
+  previous   | up
+  next       | down
+  tighten    | right
+  loosen     | left
+  undo       | "u"
+  backspace  | "\x7f"
+}
+
+fn act(edit model: Model, action: Action) {
+  match action {
+    :previous => model.selected = (model.selected + 15) % 16
+    :next => model.selected = (model.selected + 1) % 16
+    :tighten => model.turn(1)
+    :loosen => model.turn(-1)
+    :undo | :backspace => model.undo()
+  }
+}
+
+fn mark(is_out: Bool) -> Str {
+  if is_out { "!" } else { "" }
+}
+
+fn fault_figure(microns: Int, signs: [Str; 3], tolerance: Int) -> Text {
+  "{signs[microns.sign() + 1]}{look.millimeters(microns)}{mark(microns.abs() > tolerance)}"
+}
+
+// Returns what a line has between two columns, without its spaces.
+fn between(line: Str, from: Size, to: Size) -> Text {
+  line.char_list()[from..to].map(char => "{char}").join("").replace(" ", "")
+}
+
+fn expect_stand(screen: Str, model: Model) {
+  rows = screen.lines()
+  for at, row in rows[4..20] {
+    (wobble, hop) = model.faults(at)
+    expect row.starts_with(">") == (at == model.selected)
+    expect between(row, 16, 20) == "{model.tension(at)}{mark(model.is_unsafe(at))}"
+    expect between(row, 33, 40) == fault_figure(wobble, ["L", "", "R"], model.order.tolerance)
+    expect between(row, 57, 64) == fault_figure(hop, ["-", "", "+"], model.order.tolerance)
+  }
+
+  expect screen.contains("Ready to ride.") == not rows[4..20].any(row => row.contains("!"))
+  expect screen.contains(
+    if model.patience_left >= 0 { "tip within {model.patience_left} turn" } else { "too late" }
+  )
+}
+
+fn expect_ride_and_takings(edit player: Player, model: Model) {
+  runouts = model.ride()
+  worst = runouts.max() else panic("no ride")
+  (pay, tip) = (model.pay(worst), model.tip(worst))
+  tip_text = if tip > 0 { ", and {look.money(tip)} tip" } else { "" }
+
+  screen = player.ride()
+  for leg, runout in runouts {
+    expect screen.lines()[4 + leg].contains(" {look.millimeters(runout)} mm")
+  }
+
+  expect screen.contains("it was {look.millimeters(worst)} mm out")
+  expect screen.contains("Paid {look.money(pay)} of {look.money(model.order.fee)}{tip_text}\n")
+  expect player.press(enter).contains("Takings {look.money(pay + tip)}")
+}
+
+// A wheel that's trued first ends up near the tolerance, where the pay and the tip are decided.
+test "the screens agree with a plain model of a repair" (
+  day: app.Day,
+  served: Served,
+  is_trued_first: Bool,
+  actions: List<(Action, Presses)>,
+) {
+  set_time_limit(120s)
+  var player = Player.new(day)
+  _ = player.press("{enter}{enter}y{enter}{enter}".repeat(served) + enter)
+  job = player.app.job
+  var model = Model.new(job.customer.order, job.stand.wheel, job.patience)
+
+  if is_trued_first {
+    player.true_the_wheel()
+    for step in player.app.job.stand.history {
+      model.selected = step.turn.spoke
+      model.turn(if step.turn.direction is :tighten { 1 } else { -1 })
+    }
+  }
+
+  expect_stand(player.press(""), model)
+  for (action, presses) in actions.first_items(20) {
+    for _ in 0..presses { act(edit model, action) }
+    expect_stand(player.press(action.key.repeat(presses)), model)
+  }
+
+  expect_ride_and_takings(edit player, model)
 }

@@ -1,0 +1,117 @@
+// A slow, plain version of one repair, for view.tests to compare the game with. It takes its rules
+// from NOTES.md, and must not call the game's code or use its constants, or it would share a slip.
+import ./order { Order }
+import ./rim { Shape }
+import ./wheel { Spoke, Wheel }
+
+type Spokes = [Spoke; 16]
+
+pub data Model {
+  order: Order,
+  bare_rim: Shape,
+  spokes: Spokes,
+  patience_left: Int,
+  selected: Int = 0,
+  // For each turn that can be undone, the spokes before it and the one that was turned.
+  past: List<(Spokes, Int)> = [],
+}
+
+pub fn Model.new(order: Order, wheel: Wheel, patience: Int) -> Model {
+  Model { order, bare_rim: wheel.bare_rim, spokes: wheel.spokes, patience_left: patience }
+}
+
+pub fn Model.tension(self, at: Int) -> Int {
+  if @spokes[at].condition is :snapped { 0 } else { max(0, @spokes[at].stretch) }
+}
+
+// `sign` is 1 to tighten the selected spoke, and -1 to loosen it.
+pub fn Model.turn(edit self, sign: Int) {
+  if @spokes[@selected].condition is not :free or (sign < 0 and @tension(@selected) == 0) { return }
+
+  @past.push((@spokes, @selected))
+  @patience_left -= 1
+  for (steps, gain) in [(0, 8), (1, -2), (15, -2)] {
+    at = (@selected + steps) % 16
+    @spokes[at].stretch += sign * gain
+    if @tension(at) > 160 {
+      @spokes[at].condition = :snapped
+      @past.clear()
+    }
+  }
+}
+
+pub fn Model.undo(edit self) {
+  if @past.pop() is some(earlier) { (@spokes, @selected) = earlier }
+}
+
+// Returns the wobble and the hop at one spoke.
+pub fn Model.faults(self, at: Int) -> (Int, Int) {
+  sideways = [20, 15, 7, 1, -3, -3, -1, 0, 0, 0, -1, -3, -3, 1, 7, 15]
+  inward = [30, 20, 5, -5, -10, -10, -8, -5, -4, -5, -8, -10, -10, -5, 5, 20]
+  var wobble = @bare_rim[at].wobble, hop = @bare_rim[at].hop
+  for steps in 0..16 {
+    spoke = (at + steps) % 16
+    wobble += rightward(spoke) * sideways[steps] * @tension(spoke)
+    hop -= inward[steps] * @tension(spoke)
+  }
+
+  (wobble, hop)
+}
+
+fn rightward(spoke: Int) -> Int { [-1, 1][spoke % 2] }
+
+fn Model.runout(self) -> Int {
+  var worst = 0
+  for at in 0..16 {
+    (wobble, hop) = @faults(at)
+    worst = max(worst, max(wobble.abs(), hop.abs()))
+  }
+
+  worst
+}
+
+// The tension that each leg of the road takes off a spoke.
+fn Model.dips(self) -> List<Int> {
+  @order.route.terrain.map(terrain => {
+    percent = match terrain {
+      :lane => 50
+      :descent => 65
+      :gravel => 75
+      :cobbles => 85
+      :ruts => 90
+      :curb => 95
+      :pothole => 100
+    }
+
+    @order.route.load * percent / 100
+  })
+}
+
+pub fn Model.is_unsafe(self, at: Int) -> Bool {
+  @dips().any(dip => @tension(at) < dip or @tension(at) + dip / 3 > 160)
+}
+
+// Returns the runout at the start of the ride, and after each leg.
+pub fn Model.ride(self) -> List<Int> {
+  var ridden = copy self, runouts: List<Int> = [@runout()]
+  for dip in @dips() {
+    for at in 0..16 {
+      missing = max(0, dip - ridden.tension(at))
+      ridden.bare_rim[at].wobble -= rightward(at) * 30 * missing
+      ridden.bare_rim[at].hop -= 15 * missing
+      if ridden.tension(at) + dip / 3 > 160 { ridden.spokes[at].condition = :snapped }
+    }
+
+    runouts.push(ridden.runout())
+  }
+
+  runouts
+}
+
+pub fn Model.pay(self, worst: Int) -> Int {
+  (@order.fee * (3 * @order.tolerance - worst) / (2 * @order.tolerance)).clamp(0, @order.fee)
+}
+
+pub fn Model.tip(self, worst: Int) -> Int {
+  if worst <= @order.tolerance and @patience_left >= 0 { @order.fee / 4 } else { 0 }
+}
