@@ -40,6 +40,7 @@ const max_draws = 1000
 // Returns a wheel that's too bent to earn anything as it is.
 pub fn Damage.bent_wheel(self, order: Order, edit rng: Rng) -> BentWheel {
   claim is_cured_by(result.wheel, result.cure, order)
+  claim result.wheel.is_sound() and rim.runout(result.wheel.shape()) >= 3 * order.tolerance
 
   for _ in 0..max_draws {
     buckle_at = rng.below(spoke_count)
@@ -120,7 +121,7 @@ fn Damage.repaired_wheel(
 // Makes the plan's turns backward, leaving out any that would snap a spoke or let one go slack.
 fn spoiled(repaired: Wheel, plan: Plan, order: Order) -> BentWheel {
   proved require repaired.is_sound(), is_within_tolerance(repaired, order)
-  claim is_cured_by(result.wheel, result.cure, order)
+  claim result.wheel.is_sound() and is_cured_by(result.wheel, result.cure, order)
 
   var bent = repaired, cure = List<Turn>()
   for turn in turns_against(plan) {

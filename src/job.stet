@@ -29,6 +29,9 @@ pub fn Job.new(customer: Customer, edit rng: Rng) -> Job {
   claim result.customer == customer and result.waited == 0
   claim is_cured_by(result.stand.wheel, result.cure, result.customer.order)
 
+  // The wheel arrives whole, and earns nothing without work.
+  claim result.stand.wheel.is_sound() and result.receipt().pay == 0
+
   // The tip can always be earned.
   claim result.waited + result.cure.size <= result.patience
 
