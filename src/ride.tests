@@ -35,6 +35,7 @@ test "a tight spoke snaps at the pothole, and holds nothing up after that" {
   ride = ride_with(135)
   expect ride.legs.map(leg => leg.mishaps[0]) == [none, none, :snapped, :went_slack, :went_slack]
   expect ride.legs.map(leg => leg.shape[0].wobble) == [-700, -700, 2000, 3200, 4400]
+  expect ride.legs.map(leg => leg.tensions[0]) == [135, 135, 0, 0, 0]
 }
 
 test "a straight wheel that's slack all over doesn't stay straight" {

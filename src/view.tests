@@ -66,6 +66,11 @@ test "undo puts the wheel back, and returns to the spoke" {
   expect player.press("u").contains("no turn that can be undone")
 }
 
+test "the arrows show what the last turn or undo did" {
+  expect stand_after("lh").contains("> 1 L        ·   97 ↓")
+  expect stand_after("llu").contains("> 1 L       +1  105 ↓")
+}
+
 test "there's a warning before a snap, and no undo after it" {
   // Spoke 1 arrives at 97. Seven turns take it to 153, and loosening spoke 2 takes it on to 159.
   var player = at_the_stand()
@@ -130,6 +135,21 @@ test "a customer arrives with a story and an order" {
   }
 }
 
+test "an arrival says how many spokes are rusted" {
+  var player = at_the_stand()
+  _ = player.ride()
+  expect player.press(enter).contains("Rusted 1 spoke\n")
+}
+
+test "the ride says where a spoke snapped or went slack" {
+  // Spoke 1 goes to 153, which is one too many for the first leg.
+  var player = at_the_stand()
+  _ = player.press("lllllll")
+  screen = player.ride()
+  lines = screen.lines()
+  expect lines[5].ends_with("PING! 1 snapped") and lines[6].ends_with("1 slack")
+}
+
 test "the ride goes by a leg at a time, and the wheel can't be touched" {
   var player = at_the_stand()
   expect not player.press("{enter}y").contains("Smooth lane")
@@ -170,6 +190,13 @@ test "q quits, even from a dialog" {
   var player = at_the_stand()
   _ = player.press(each("q", "?q", "\rq"))
   expect player.session.has_quit()
+}
+
+test "advice names a spoke, selects it and costs five turns" {
+  expect stand_after("").contains("within 26 turns")
+  for part in ["It says to loosen spoke 4.", "> 4  R", "within 21 turns"] {
+    expect stand_after("a").contains(part)
+  }
 }
 
 test "advice that's still showing isn't charged for twice" {
