@@ -125,6 +125,7 @@ fn spoiled(repaired: Wheel, plan: Plan, order: Order) -> BentWheel {
 
   var bent = repaired, cure = List<Turn>()
   for turn in turns_against(plan) {
+    // Each turn that spoils the wheel adds its reverse to the cure.
     invariant bent.is_sound() and is_cured_by(bent, cure, order)
 
     if bent.refusal(turn) is none and bent.turned(turn).is_sound() {

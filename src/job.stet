@@ -174,6 +174,7 @@ pub fn cure_earns_fee_and_tip(customer: Customer, edit rng: Rng) -> Bool {
   var job = Job.new(customer, edit rng)
   var remaining = copy job.cure
   while remaining.pop() is some(turn) {
+    // The turns that remain fit in the patience that remains, and still cure the wheel.
     invariant job.customer == customer and job.waited + remaining.size <= job.patience
     invariant is_cured_by(job.stand.wheel, remaining, customer.order)
 

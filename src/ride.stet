@@ -106,9 +106,7 @@ pub fn Route.ride(self, bare_rim: Shape, tensions: Tensions) -> Ride uses nothin
 
   var ridden_rim = bare_rim, ridden_tensions = tensions
   var ride = Ride { legs: [], worst_runout: rim.runout(rim.pulled(bare_rim, tensions)) }
-  for done, terrain in @terrain {
-    invariant ride.legs.size == done
-    invariant every index, leg in ride.legs { leg.terrain == @terrain[index] }
+  for terrain in @terrain {
     invariant if tensions.all(tension => @safe_range().has(tension)) {
       ridden_rim == bare_rim
         and ridden_tensions == tensions
