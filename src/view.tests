@@ -82,6 +82,18 @@ test "there's a warning before a snap, and no undo after it" {
   expect player.press("kl").contains("nothing left of spoke 1")
 }
 
+test "the warning stays up beside advice, and beside an undo" {
+  // On day 3, the first advice for Finn's wheel selects a spoke that's at 153.
+  var player = Player.new(3)
+  advised = player.press("{enter}{enter}y{enter}{enter}".repeat(3) + "{enter}a")
+  expect advised.contains("It says to loosen spoke 10.")
+  expect advised.contains("Careful! Tightening will snap this spoke.")
+
+  undone = player.press("hu")
+  expect undone.contains("Undid a quarter turn of spoke 10.")
+  expect undone.contains("Careful! Tightening will snap this spoke.")
+}
+
 test "a rusted spoke won't budge, and trying it takes no time" {
   var player = Player.new()
   _ = player.press("{enter}{enter}y{enter}{enter}{enter}")
