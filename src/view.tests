@@ -1,6 +1,7 @@
 // These tests play the game by its keys, with no terminal.
 import ./model { Model }
 import ./rim
+import ./wheel { Direction }
 
 const enter = "\r"
 const escape = "\x1b"
@@ -400,4 +401,42 @@ test "the screens agree with a plain model of a repair" (
   }
 
   expect_ride_and_takings(edit player, model)
+}
+
+// Finds out by making the turn on a copy, so it doesn't share a mistake with the warning.
+fn Player.would_lose_a_spoke(self, direction: Direction) -> Bool {
+  var trial = copy @app
+  trial.turn(direction)
+  snap_count(trial) > snap_count(@app)
+}
+
+fn snap_count(game: App) -> Int {
+  game.job.stand.wheel.spokes.count(spoke => spoke.condition is :snapped)
+}
+
+fn expect_warnings(edit player: Player, keys: Str) {
+  // A narrow screen wraps the warning.
+  words = player.press(keys).replace("\n", " ").words().list().join(" ")
+  expect words.contains("Tightening will snap") == player.would_lose_a_spoke(:tighten)
+  expect words.contains("Loosening will snap") == player.would_lose_a_spoke(:loosen)
+}
+
+test "whatever was pressed last, the stand warns of just the turns that would snap a spoke" (
+  day: app.Day,
+  served: Served,
+  choices: [u8; 30],
+) {
+  set_time_limit(120s)
+  var player = Player.new(day, each((80, 24), (48, 14)))
+  _ = player.press("{enter}{enter}y{enter}{enter}".repeat(served) + enter)
+
+  // Go around the wheel tightening, until most spokes are close to snapping.
+  for _ in 0..16 * rim.spoke_count {
+    if not player.would_lose_a_spoke(:tighten) { player.app.turn(:tighten) }
+    player.app.move_by(1)
+  }
+
+  keys = [up, down, left, right, "u", "a", "?{escape}"]
+  expect_warnings(edit player, "")
+  for choice in choices { expect_warnings(edit player, keys[choice % keys.size]) }
 }
