@@ -20,7 +20,7 @@
 - Pay goes by the worst wobble or hop at any point of the ride. It falls evenly from the whole fee at the tolerance to nothing at three times that, and every wheel arrives at least that bent.
 - The tip is a quarter of the fee, for a ride that stays within tolerance after a wait that's within the customer's patience.
 - A quarter turn costs one turn of patience, and advice five. Undo and a refused turn cost none, and undo gives none back.
-- Loosening a spoke tightens its neighbors, and can snap one, even a rusted one. The stand warns of any turn that would snap a spoke, but allows it.
+- Loosening a spoke tightens its neighbors, and can snap one, even a rusted one. The stand warns of any turn of the chosen spoke that would snap one, whatever else it's saying, but allows it.
 - A spoke with no tension can't be loosened further.
 - A snapped spoke holds nothing on the road, so it nearly always costs the whole fee. There's no advice for such a wheel.
 - Advice gives a turn only if following it to the end would true the wheel. On a wheel that's too tight for that, it says to undo. Advice that gives no turn is free.

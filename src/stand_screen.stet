@@ -20,7 +20,13 @@ pub fn show(edit app: App) {
     )
   })
 
-  ui.separator()
+  // The warning takes the rule's row, so that it neither hides a notice nor is hidden by one.
+  if snap_warning(app.job.stand.wheel, app.selected) is some(warning) {
+    ui.text(warning, style: look.bad)
+  } else {
+    ui.separator()
+  }
+
   ui.styled_text([verdict(app.job)])
   ui.styled_text([
     if app.notice is some(notice) {
@@ -100,7 +106,7 @@ fn notice_text(notice: Notice) -> Run {
   Run { text, style: if notice is :snapped { look.bad } else { look.accent } }
 }
 
-fn spoke_advice(wheel: Wheel, spoke: Position) -> Run {
+fn snap_warning(wheel: Wheel, spoke: Position) -> Text? {
   var dangers = ""
   if wheel.would_snap(Turn { spoke, direction: :tighten }) {
     dangers.add(" Tightening will snap this spoke.")
@@ -110,8 +116,10 @@ fn spoke_advice(wheel: Wheel, spoke: Position) -> Run {
     dangers.add(" Loosening will snap a neighbor.")
   }
 
-  if not dangers.is_empty() { return Run { text: "Careful!{dangers}", style: look.bad } }
+  if dangers.is_empty() { none } else { "Careful!{dangers}" }
+}
 
+fn spoke_advice(wheel: Wheel, spoke: Position) -> Run {
   side = rim.side_of(spoke).name
   text = match wheel.spokes[spoke].condition {
     :free if wheel.spokes[spoke].tension() == 0 => "This spoke is slack. Tighten it until it pulls."
