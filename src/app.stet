@@ -46,6 +46,18 @@ pub type App {
 
   claim every method except [go_on, see_customer_off] { @receipts == old @receipts }
 
+  // Only a turn or advice keeps a customer waiting.
+  claim every method except [turn, ask_for_hint, go_on, see_customer_off] {
+    @job.waited == old @job.waited and @job.patience == old @job.patience
+  }
+
+  // Advice on the screen is for the chosen spoke, and following it snaps nothing.
+  claim if @notice is some(:hint(turn)) {
+    turn.spoke == @selected
+      and @job.stand.wheel.refusal(turn) is none
+      and not @job.stand.wheel.would_snap(turn)
+  }
+
 pub fn App.new(day: Day) -> App { App.at_next_arrival(day, []) }
 
 fn App.at_next_arrival(day: Day, take receipts: List<Receipt>) -> App {
@@ -143,6 +155,13 @@ pub fn App.undo(edit self) {
 }
 
 pub fn App.ask_for_hint(edit self) {
+  // The player pays only for newly being shown a turn.
+  claim if (old @notice) is some(:hint(_)) {
+    @notice == old @notice and @job.waited == old @job.waited
+  } else {
+    @job.waited == old @job.waited + if @notice is some(:hint(_)) { 5 } else { 0 }
+  }
+
   // The hint that's already showing isn't charged for again.
   if @notice is some(:hint(_)) { return }
 
