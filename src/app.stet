@@ -41,6 +41,14 @@ pub type App {
   // What came of the player's last action, if it's worth a word.
   pub readonly notice: Notice? = none,
 }
+  // The customer at the stand is the first who hasn't paid, and it closes once they all have. So
+  // nobody pays twice, and nobody is skipped.
+  claim if @scene is :closing {
+    @receipts.size == customers.all.size
+  } else {
+    @receipts.size < customers.all.size and @job.customer == customers.all[@receipts.size]
+  }
+
   // Only a turn, an undo or the next customer changes what's on the stand.
   claim every method except [turn, undo, go_on, see_customer_off] { @job.stand == old @job.stand }
 
@@ -99,6 +107,8 @@ pub fn App.go_on(edit self) {
 }
 
 pub fn App.start_ride(edit self) {
+  require @scene is :stand
+
   @dialog = none
   @scene = :ride(0)
 }
@@ -108,6 +118,8 @@ pub fn App.ride_on(edit self) {
 }
 
 fn App.see_customer_off(edit self) {
+  require @scene is not :closing
+
   @receipts.push(@job.receipt())
   if @receipts.size == customers.all.size {
     @scene = :closing
