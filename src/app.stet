@@ -66,7 +66,11 @@ pub type App {
       and not @job.stand.wheel.would_snap(turn)
   }
 
-pub fn App.new(day: Day) -> App { App.at_next_arrival(day, []) }
+pub fn App.new(day: Day) -> App {
+  claim result.receipts.is_empty() and result.job.waited == 0
+
+  App.at_next_arrival(day, [])
+}
 
 fn App.at_next_arrival(day: Day, take receipts: List<Receipt>) -> App {
   claim result.receipts == old receipts
@@ -95,6 +99,9 @@ pub fn App.go_on(edit self) {
   } else {
     @receipts == old @receipts
   }
+
+  // Every turn takes time, so the next wheel comes untouched, and can be trued.
+  claim if @scene is :arrival { @job.waited == 0 }
 
   match @scene {
     :arrival => @scene = :stand
