@@ -1,7 +1,10 @@
 # Notes
 
 ## Open questions about the spec
-- Should rule 7 hold for a spoke that has gone slack? Today it doesn't. A turn that only takes up slack still eases the neighbors, so the rim moves away from the hub there, by up to 0.08 mm. That's kept, since the spec has every quarter turn move the rim and slacken the neighbors.
+- Should rule 7 hold for a spoke that has gone slack? Today it doesn't. A turn that only takes up slack still eases the neighbors, so the rim moves away from the hub there, by up to 0.08 mm. That's kept, since the spec has every quarter turn move the rim and slacken the neighbors. If both neighbors are slack too, the turn moves nothing, and still costs patience.
+- Should advice finish the player's own repair? Today it heads for the one cure that the wheel was built with. So on a wheel that's a single turn from ready by another route, it can take 25 hints, at five turns of patience each. That's most common on Marta's and Finn's wheels.
+- Should advice true a wheel that's tight all over? Today it says to "undo a few turns", which can be over a hundred.
+- Should q ask first? Today it quits at once and the day is lost, and it's next to a, the key for advice.
 - What does undo do once a spoke has snapped? Here a snap is final: neither that turn nor any before it can be undone, though later turns can. There are no spare spokes.
 - Does "every wheel can be brought within tolerance" still hold after a snap? Here it's a promise about the wheel as it arrives.
 - What does it cost to keep a customer waiting? Here it costs only a tip, and waiting is counted in turns of the wrench, not by the clock. The fee depends on the ride alone.
@@ -24,5 +27,7 @@
 - A spoke with no tension can't be loosened further.
 - A snapped spoke holds nothing on the road, so it nearly always costs the whole fee. There's no advice for such a wheel.
 - Advice gives a turn only if following it to the end would true the wheel. On a wheel that's too tight for that, it says to undo. Advice that gives no turn is free.
+- An arrow beside a wobble or a hop says whether it got bigger (↑) or smaller (↓), whichever side it's on. There's none if its size changed by less than 0.03 mm.
+- On each leg, the ride counts the spokes that snapped, or if none did, those that went slack. One that snapped earlier counts as slack.
 - A wheel that isn't ready is ridden only after the player confirms it.
 - Nothing is saved. Takings start again each day, and day 1 follows day 9,999.

@@ -6,7 +6,7 @@ A repair game for the terminal. Six customers bring bent bicycle wheels to your 
     tmp/main       # a day picked at random
     tmp/main 42    # day 42, which always brings the same wheels
 
-It looks best at 80 by 24 or larger.
+It looks best at 80 by 24 or larger, and needs 47 columns to show all the figures.
 
      Spoke   Turns  Tension          Wobble                  Roundness
                     80-134 kgf       ±0.40 mm                ±0.40 mm
@@ -30,11 +30,11 @@ Clear every `!` and the wheel is ready. Where the rim leans left, tighten an R s
 - **Undo.** Undoing a turn that snapped nothing restores exactly the earlier wheel, and what could be undone before it, even if you've chosen another spoke or taken advice since.
 - **Every wheel can be trued.** A wheel arrives with every spoke whole. Some turns of its free spokes bring it within tolerance with nothing snapped, and making them earns the whole fee and the tip.
 - **No luck.** The same rim with the same tensions gets the same ride and the same pay from a customer, however you got there.
-- **Pay.** It goes by the rim's worst wobble or hop, at the start or after any leg of the ride. A straighter ride never pays less, and only one that stays within tolerance earns the whole fee. A wheel that's ready gets no worse on the road, so it always does. Each customer pays once, as they leave, for the wheel as it then stands.
+- **Pay.** It goes by the rim's worst wobble or hop, at the start or after any leg of the ride. A straighter ride never pays less, and only one that stays within tolerance earns the whole fee. A wheel that's ready gets no worse on the road, so it always does. The customers come in order, and each pays once, as they leave, for the wheel as it then stands.
 - **The tip.** It's a quarter of the fee if the ride stays within tolerance and the wait was within the customer's patience, whether or not the wheel was ready. Otherwise there's none.
-- **Patience.** A quarter turn costs one turn of it, and advice that names a turn costs five. Undo and a refused turn cost none, and nothing gives any back.
+- **Patience.** A quarter turn costs one turn of it, and advice that names a turn costs five. Nothing else costs any, not even asking again while that advice is showing, and nothing gives any back.
 - **A turn.** Tightening a spoke pulls the rim at that spoke to its side and toward the hub, slackens each neighbor that's pulling, and leaves the other spokes alone. Loosening does the reverse. This leaves out a turn that snaps a spoke, or that takes up or lets out slack, which can move the rim the other way (see NOTES.md).
-- **Rust and snaps.** A rusted or snapped spoke is never turned, and no turn or undo mends one. No spoke snaps on the stand at 160 or less, and the turn that advice suggests never snaps one.
+- **Rust and snaps.** A rusted or snapped spoke is never turned, and no turn or undo mends one. No spoke snaps on the stand at 160 or less, and the turn that advice suggests is for the spoke that it chooses, and never snaps one.
 
 The proofs stop at the game's actions in src/app.stet. They don't cover which key does what, or anything that's drawn. They're about calls that return, so they don't rule out a crash.
 
@@ -47,6 +47,7 @@ The proofs stop at the game's actions in src/app.stet. They don't cover which ke
 - That all six wheels of all 9,999 days do arrive.
 - How far a turn moves the tensions and the rim, that a spoke does snap above 160, what the road does to a slack or tight one, and how much of the fee a partly trued wheel earns.
 - That there's advice for any unfinished wheel that has all its spokes, after undoing if it says to.
+- That the stand warns of just the turns that would snap a spoke.
 - The keys, that they can't touch a wheel during its ride, the screens, and adding up the day's takings.
 
 One test plays generated keys on the game and on a plain model (src/model.tests), and compares the figures on the screen, from the table of spokes to the pay.
