@@ -44,6 +44,39 @@ fn at_the_stand() -> Player {
   player
 }
 
+// Rides the earlier wheels untouched, and puts the next one on the stand.
+fn at_customer(day: app.Day, served: Size) -> Player {
+  var player = Player.new(day)
+  _ = player.press("{enter}{enter}y{enter}{enter}".repeat(served) + enter)
+  player
+}
+
+// Makes turns such as "1 +1, 3 -2", which tightens spoke 1 once and then loosens spoke 3 twice.
+fn Player.make(edit self, turns: Str) {
+  for entry in turns.split(',') {
+    [spoke, count] = entry.words().filter_map(word => word.to_int()) else panic("bad turns")
+    moves = down.repeat((spoke - 1 - @app.selected).floor_mod(16))
+    _ = @press(moves + (if count > 0 { right } else { left }).repeat(count.abs()))
+  }
+}
+
+// Asks for advice, and returns what the screen has after "says to".
+fn Player.advice(edit self) -> Text {
+  (_, some(rest)) = @press("a").cut_text("says to ") else return ""
+  rest.cut('.').0
+}
+
+// Asks for advice and makes its turn, until it names none. Returns the turns that it named.
+fn Player.follow_advice(edit self) -> List<Text> {
+  var followed = List<Text>()
+  loop {
+    advice = @advice()
+    if not advice.contains("spoke") { return followed }
+    _ = @press(if advice.starts_with("tighten") { right } else { left })
+    followed.push(advice)
+  }
+}
+
 fn stand_after(keys: Str) -> Text {
   var player = at_the_stand()
   player.press(keys)
@@ -214,6 +247,35 @@ test "advice names a spoke, selects it and costs five turns" {
 
 test "advice that's still showing isn't charged for twice" {
   expect stand_after("a").contains("manual") and stand_after("aa") == stand_after("a")
+}
+
+test "advice finishes a repair that's one turn from ready" {
+  var player = at_customer(19, 3)
+  player.make("1 +1, 3 -3, 5 -3, 7 -2, 8 -1, 9 -2, 11 -1")
+  expect player.press("").contains("tip within 43 turns")
+  expect player.press("a").contains("It says to loosen spoke 16.")
+  screen = player.press(left)
+  expect screen.contains("Ready to ride.") and screen.contains("tip within 37 turns")
+  expect player.ride().contains("Paid $20.00 of $20.00, and $5.00 tip")
+}
+
+test "advice finishes a repair that's two turns from ready" {
+  var player = at_customer(7, 3)
+  player.make("1 -1, 2 -2, 4 -3, 6 +1, 7 -2, 9 -1, 10 +4, 13 +1, 14 -1, 15 -1, 16 -1")
+  expect player.follow_advice().sorted() == ["loosen spoke 10", "loosen spoke 11"]
+
+  screen = player.press("")
+  expect screen.contains("Ready to ride.") and screen.contains("tip within 16 turns")
+}
+
+test "advice finishes a repair that's five turns from ready, in time for the tip" {
+  var player = at_customer(4, 2)
+  player.make("1 +2, 2 +1, 3 +1, 4 +1, 5 +1, 6 +1, 9 +1, 10 +1, 11 +1, 12 +1, 13 +3, 15 +4, 16 -1")
+  expect player.follow_advice().sorted() == [2, 3, 4, 5, 6].map(spoke => "tighten spoke {spoke}")
+
+  screen = player.press("")
+  expect screen.contains("Ready to ride.") and screen.contains("tip within 4 turns")
+  expect player.ride().contains("Paid $16.00 of $16.00, and $4.00 tip")
 }
 
 test "advice says to undo when it has no safe way forward, and then trues the wheel" {
