@@ -5,6 +5,7 @@ import ./job { Job, Receipt }
 import ./order { Cents }
 import ./ride { leg_count }
 import ./rim { Position, spoke_count }
+import ./shortcut { is_nearly_ready, wastes_nothing }
 import ./wheel { Direction, Refusal, Turn, Wheel }
 
 // A day's number is short, so that it's easy to pass on. The day after the last is day 1.
@@ -64,6 +65,11 @@ pub type App {
     turn.spoke == @selected
       and @job.stand.wheel.refusal(turn) is none
       and not @job.stand.wheel.would_snap(turn)
+  }
+
+  // Within five turns of ready, following it leaves the wheel one turn nearer.
+  claim if @notice is some(:hint(turn)) {
+    wastes_nothing(@job.stand.wheel, turn, @job.customer.order)
   }
 
 pub fn App.new(day: Day) -> App {
@@ -179,6 +185,12 @@ pub fn App.ask_for_hint(edit self) {
     @notice == old @notice and @job.waited == old @job.waited
   } else {
     @job.waited == old @job.waited + if @notice is some(:hint(_)) { 5 } else { 0 }
+  }
+
+  // A wheel that's within five turns of ready always gets a turn.
+  claim if is_nearly_ready(@job.stand.wheel, @job.customer.order)
+      and not @job.stand.wheel.has_lost_a_spoke() {
+    @notice is some(:hint(_))
   }
 
   // The hint that's already showing isn't charged for again.

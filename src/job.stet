@@ -5,6 +5,7 @@ import ./damage { is_cured_by }
 import ./order { Cents }
 import ./ride { Ride }
 import ./rim { Shape }
+import ./shortcut { is_nearly_ready, wastes_nothing }
 import ./stand { Stand }
 import ./wheel { Turn, Wheel }
 
@@ -71,7 +72,13 @@ pub fn Job.ask_for_hint(edit self) -> Turn? {
   claim @stand == old @stand
   claim @waited == old @waited + if result is none { 0 } else { 5 }
   claim if result is some(turn) {
-    @stand.wheel.refusal(turn) is none and not @stand.wheel.would_snap(turn)
+    @stand.wheel.refusal(turn) is none
+      and not @stand.wheel.would_snap(turn)
+      and wastes_nothing(@stand.wheel, turn, @customer.order)
+  }
+
+  claim if is_nearly_ready(@stand.wheel, @customer.order) and not @stand.wheel.has_lost_a_spoke() {
+    result is not none
   }
 
   hint = try @next_hint()

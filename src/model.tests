@@ -91,6 +91,43 @@ pub fn Model.is_unsafe(self, at: Int) -> Bool {
   @dips().any(dip => @tension(at) < dip or @tension(at) + dip / 3 > 160)
 }
 
+fn Model.is_ready(self) -> Bool {
+  for at in 0..16 {
+    (wobble, hop) = @faults(at)
+    if max(wobble.abs(), hop.abs()) > @order.tolerance or @is_unsafe(at) { return false }
+  }
+
+  true
+}
+
+// Returns the fewest turns that make the wheel ready, if five can. It tries every way.
+pub fn Model.turns_from_ready(self) -> Int? {
+  if @is_ready() { return 0 }
+
+  var trial = copy self, reached = Set.of([@spokes])
+  for turns in 1..=5 {
+    var next = Set<Spokes>()
+    for spokes in reached {
+      for spoke in 0..16 {
+        for sign in [1, -1] {
+          (trial.spokes, trial.selected) = (spokes, spoke)
+          trial.past.clear()
+          trial.turn(sign)
+
+          // Only a turn that was allowed, and snapped nothing, can be undone.
+          if trial.past.is_empty() or next.has(trial.spokes) { continue }
+          if trial.is_ready() { return turns }
+          next.add(trial.spokes)
+        }
+      }
+    }
+
+    reached = next
+  }
+
+  none
+}
+
 // Returns the runout at the start of the ride, and after each leg.
 pub fn Model.ride(self) -> List<Int> {
   var ridden = copy self, runouts: List<Int> = [@runout()]

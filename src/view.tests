@@ -1,7 +1,7 @@
 // These tests play the game by its keys, with no terminal.
 import ./model { Model }
 import ./rim
-import ./wheel { Direction }
+import ./wheel { Direction, Turn }
 
 const enter = "\r"
 const escape = "\x1b"
@@ -463,6 +463,30 @@ test "the screens agree with a plain model of a repair" (
   }
 
   expect_ride_and_takings(edit player, model)
+}
+
+type TurnsToGo = Int where 1 <= it <= 7
+
+test "wherever advice has led, the model finds no shorter way within five turns" (
+  day: app.Day,
+  served: Served,
+  meddling: [Turn; 6],
+  turns_to_go: TurnsToGo,
+) {
+  set_time_limit(120s)
+  var player = at_customer(day, served)
+  for turn in meddling {
+    if not player.app.job.stand.wheel.would_snap(turn) {
+      player.make("{turn.spoke + 1} {turn.direction.sign}")
+    }
+  }
+
+  undone = min(turns_to_go, player.follow_advice().size)
+  _ = player.press("u".repeat(undone))
+
+  job = player.app.job
+  model = Model.new(job.customer.order, job.stand.wheel, job.patience)
+  expect model.turns_from_ready() == if undone <= 5 { undone } else { none }
 }
 
 // Finds out by making the turn on a copy, so it doesn't share a mistake with the warning.

@@ -128,6 +128,16 @@ pub fn Wheel.would_snap(self, turn: Turn) -> Bool {
   @refusal(turn) is none and @turned(turn).has_snapped_since(self)
 }
 
+// Returns the wheel after a turn, unless the stand would refuse it or it would snap a spoke.
+pub fn Wheel.safely_turned(self, turn: Turn) -> Wheel? {
+  claim (result is not none) == (@refusal(turn) is none and not @would_snap(turn))
+  claim if result is some(after) { after == @turned(turn) }
+
+  if @refusal(turn) is not none { return none }
+  after = @turned(turn)
+  if after.has_snapped_since(self) { none } else { after }
+}
+
 // Whether every spoke is whole and pulling.
 pub fn Wheel.is_sound(self) -> Bool { @spokes.all(spoke => 0 < spoke.tension() <= max_tension) }
 
