@@ -3,6 +3,7 @@ import extra/term_ui as ui
 import ./app { App, Dialog }
 import ./job
 import ./look
+import ./shortcut
 import ./wheel
 
 const lessons: List<(Text, Text)> = [
@@ -26,7 +27,10 @@ const lessons: List<(Text, Text)> = [
     "Tension",
     "On the road, a slack spoke lets the rim bend and a tight one snaps. If most are out, go all around the wheel. Above {wheel.max_tension} a spoke snaps at once, and that can't be undone.",
   ),
-  ("Stuck?", "Press a for advice. It keeps the customer waiting {job.hint_cost} turns."),
+  (
+    "Stuck?",
+    "Press a for advice. It keeps the customer waiting {job.hint_cost} turns. Within {shortcut.reach} turns of ready, it takes the shortest way.",
+  ),
 ]
 
 pub fn show(edit app: App, dialog: Dialog) {

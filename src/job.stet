@@ -66,8 +66,8 @@ pub fn Job.undo(edit self) -> Turn? {
   @stand.undo()
 }
 
-// Returns a turn that brings the wheel closer to its cure and snaps nothing. There's none for a
-// wheel that's ready, that has lost a spoke or that hints can't finish, and then asking is free.
+// Returns a turn that leads toward a ready wheel and snaps nothing. There's none for a wheel that's
+// ready, that has lost a spoke or that hints can't finish, and then asking is free.
 pub fn Job.ask_for_hint(edit self) -> Turn? {
   claim @stand == old @stand
   claim @waited == old @waited + if result is none { 0 } else { 5 }
@@ -82,29 +82,34 @@ pub fn Job.ask_for_hint(edit self) -> Turn? {
   }
 
   hint = try @next_hint()
-  if not @hints_would_finish() { return none }
   @waited += hint_cost
   hint
 }
 
+// A wheel that's nearly ready is finished the shortest way. Any other heads for its cure.
 fn Job.next_hint(self) -> Turn? {
-  wheel = @stand.wheel
-  if @is_ready() or wheel.has_lost_a_spoke() { return none }
+  if @is_ready() or @stand.wheel.has_lost_a_spoke() { return none }
+  if shortcut.first_turn(@stand.wheel, @customer.order) is some(turn) { return turn }
+  if @hints_would_finish() { @hint_toward_cure() } else { none }
+}
 
+fn Job.hint_toward_cure(self) -> Turn? {
+  wheel = @stand.wheel
   safe_turns =
     @turns_toward_cure().filter(turn => wheel.refusal(turn) is none and not wheel.would_snap(turn))
   safe_turns.min_by(turn => crookedness(wheel.turned(turn)))
 }
 
-// On a very tight wheel, hints can end at two neighbors that would each snap if the other were
-// loosened. So this follows them all on a copy, before the player pays for the first.
+// On a very tight wheel, hints toward the cure can end at two neighbors that would each snap if the
+// other were loosened. So this follows them all on a copy, before the player pays for the first.
 fn Job.hints_would_finish(self) -> Bool {
   var rehearsal = copy self
-  while rehearsal.next_hint() is some(turn) {
+  while not rehearsal.is_ready() {
+    turn = rehearsal.hint_toward_cure() else return false
     rehearsal.turn(turn) catch _ { panic("a hint is never refused") }
   }
 
-  rehearsal.is_ready()
+  true
 }
 
 // Returns one turn for each spoke that isn't where the cure leaves it.

@@ -71,7 +71,7 @@ pub proof fn one_tension_changes(before: Tensions, after: Tensions, spoke: Posit
 }
 
 // Returns how far all the spokes together move the rim at one place.
-fn pull_at(tensions: Tensions, at: Position) -> Offset {
+pub fn pull_at(tensions: Tensions, at: Position) -> Offset {
   claim result.wobble == wobble_from(tensions, at) and result.hop == hop_from(tensions, at)
 
   var pull = Offset {}

@@ -1,6 +1,10 @@
 // The shortest ways to finish a wheel that's nearly ready.
 import ./order { Order, is_within_tolerance }
-import ./wheel { Turn, Wheel }
+import ./rim { spoke_count }
+import ./wheel { Direction, Turn, Wheel, turn_gain }
+
+// The longest way that's looked for, in quarter turns.
+pub const reach = 5
 
 // Whether this many turns, or fewer, can make the wheel ready, with none refused and no snap.
 pub spec fn is_within(turns: Int, wheel: Wheel, order: Order) -> Bool {
@@ -27,4 +31,65 @@ pub spec fn wastes_nothing(wheel: Wheel, turn: Turn, order: Order) -> Bool {
   every turns in 1..=5 {
     if is_within(turns, wheel, order) { leaves_within(turns - 1, wheel, turn, order) }
   }
+}
+
+// Returns the first turn of a shortest way to make the wheel ready, if there's one within reach.
+pub fn first_turn(wheel: Wheel, order: Order) -> Turn? {
+  var dead_ends = DeadEnds()
+  for turns in 0..reach {
+    if turn_leaving(turns, wheel, order, edit dead_ends) is some(turn) { return turn }
+  }
+
+  none
+}
+
+// The wheels that have been searched in vain, each with the number of turns that it had left. The
+// same turns in another order lead to the same wheel, so most are reached many times.
+type DeadEnds = Set<(Size, Wheel)>
+
+const all_turns: List<Turn> = List.filled_by(2 * spoke_count, index => Turn {
+  spoke: index / 2,
+  direction: Direction.all[index % 2],
+})
+
+// Returns the first safe turn that leaves the wheel within `turns` more of ready.
+fn turn_leaving(turns: Size, wheel: Wheel, order: Order, edit dead_ends: DeadEnds) -> Turn? {
+  for turn in all_turns {
+    after = wheel.safely_turned(turn) else continue
+    if can_finish(turns, after, order, edit dead_ends) { return turn }
+  }
+
+  none
+}
+
+fn can_finish(turns: Size, wheel: Wheel, order: Order, edit dead_ends: DeadEnds) -> Bool {
+  if not is_near(turns, wheel, order) or dead_ends.has((turns, wheel)) { return false }
+  if order.accepts(wheel) { return true }
+  if turns > 0 and turn_leaving(turns - 1, wheel, order, edit dead_ends) is not none { return true }
+
+  dead_ends.add((turns, wheel))
+  false
+}
+
+// The most that one turn can move the rim anywhere, in microns.
+const max_wobble_change = 220
+const max_hop_change = 240
+
+// Whether the faults are small enough that this many turns might mend them. Most of the wheels in a
+// search fail this early, which is why it doesn't work out the whole shape first.
+fn is_near(turns: Size, wheel: Wheel, order: Order) -> Bool {
+  tensions = wheel.tensions()
+  safe = order.route.safe_range()
+  if tensions.sum(tension => max(0, safe.low - tension)) > turns * turn_gain { return false }
+  if tensions.sum(tension => max(0, tension - safe.high)) > turns * turn_gain { return false }
+
+  max_wobble = order.tolerance + turns * max_wobble_change
+  max_hop = order.tolerance + turns * max_hop_change
+  for at, bare in wheel.bare_rim {
+    pull = rim.pull_at(tensions, at)
+    if (bare.wobble + pull.wobble).abs() > max_wobble { return false }
+    if (bare.hop + pull.hop).abs() > max_hop { return false }
+  }
+
+  true
 }
