@@ -1,6 +1,9 @@
 // The shortest ways to finish a wheel that's nearly ready.
+part proofs/shortcut
+
 import ./order { Order, is_within_tolerance }
-import ./rim { spoke_count }
+import ./ride { SafeRange }
+import ./rim { Position, Tensions, around, spoke_count }
 import ./wheel { Direction, Turn, Wheel, turn_gain }
 
 // The longest way that's looked for, in quarter turns.
@@ -35,9 +38,21 @@ pub spec fn wastes_nothing(wheel: Wheel, turn: Turn, order: Order) -> Bool {
 
 // Returns the first turn of a shortest way to make the wheel ready, if there's one within reach.
 pub fn first_turn(wheel: Wheel, order: Order) -> Turn? {
+  proved require not is_within_tolerance(wheel, order)
+  claim (result is not none) == is_nearly_ready(wheel, order)
+  claim if result is some(turn) {
+    wheel.safely_turned(turn) is not none and wastes_nothing(wheel, turn, order)
+  }
+
   var dead_ends = DeadEnds()
   for turns in 0..reach {
-    if turn_leaving(turns, wheel, order, edit dead_ends) is some(turn) { return turn }
+    invariant are_dead(dead_ends, order)
+      and every fewer in 0..=turns { not is_within(fewer, wheel, order) }
+
+    if turn_leaving(turns, wheel, order, edit dead_ends) is some(turn) {
+      proof first_found_is_shortest(turns, wheel, turn, order)
+      return turn
+    }
   }
 
   none
@@ -54,18 +69,38 @@ const all_turns: List<Turn> = List.filled_by(2 * spoke_count, index => Turn {
 
 // Returns the first safe turn that leaves the wheel within `turns` more of ready.
 fn turn_leaving(turns: Size, wheel: Wheel, order: Order, edit dead_ends: DeadEnds) -> Turn? {
-  for turn in all_turns {
+  proved require are_dead(dead_ends, order)
+  claim are_dead(dead_ends, order)
+  claim if result is some(turn) {
+    leaves_within(turns, wheel, turn, order)
+  } else {
+    every turn: Turn { not leaves_within(turns, wheel, turn, order) }
+  }
+
+  for index, turn in all_turns {
+    invariant are_dead(dead_ends, order)
+    invariant every tried in all_turns[..index] { not leaves_within(turns, wheel, tried, order) }
+
     after = wheel.safely_turned(turn) else continue
     if can_finish(turns, after, order, edit dead_ends) { return turn }
   }
 
+  prove every turn: Turn { all_turns[2 * turn.spoke + Int(turn.direction)] == turn }
   none
 }
 
 fn can_finish(turns: Size, wheel: Wheel, order: Order, edit dead_ends: DeadEnds) -> Bool {
+  proved require are_dead(dead_ends, order)
+  claim are_dead(dead_ends, order)
+  claim result == is_within(turns, wheel, order)
+
+  proof only_a_near_wheel_is_within(turns, wheel, order)
   if not is_near(turns, wheel, order) or dead_ends.has((turns, wheel)) { return false }
   if order.accepts(wheel) { return true }
-  if turns > 0 and turn_leaving(turns - 1, wheel, order, edit dead_ends) is not none { return true }
+  if turns > 0 and turn_leaving(turns - 1, wheel, order, edit dead_ends) is some(turn) {
+    proof one_more_turn(turns - 1, wheel, turn, order)
+    return true
+  }
 
   dead_ends.add((turns, wheel))
   false
@@ -78,6 +113,8 @@ const max_hop_change = 240
 // Whether the faults are small enough that this many turns might mend them. Most of the wheels in a
 // search fail this early, which is why it doesn't work out the whole shape first.
 fn is_near(turns: Size, wheel: Wheel, order: Order) -> Bool {
+  claim result == has_small_faults(turns, wheel, order)
+
   tensions = wheel.tensions()
   safe = order.route.safe_range()
   if tensions.sum(tension => max(0, safe.low - tension)) > turns * turn_gain { return false }
