@@ -291,6 +291,22 @@ test "advice says to undo when it has no safe way forward, and then trues the wh
   expect player.press("").contains("Ready to ride.")
 }
 
+test "advice says how many turns to undo, for free, and undoes none itself" {
+  var player = at_customer(2, 3)
+  for _ in 0..5 { player.make("14 +1, 15 +1") }
+  player.make("13 -1")
+  expect player.press("a").contains("The manual says to undo 1 turn.")
+
+  for _ in 0..10 { player.make("8 +1, 8 -1") }
+  before = player.app.job
+  screen = player.press("a")
+  expect screen.contains("The manual says to undo 21 turns.")
+  expect screen.contains("tip within 22 turns") and player.app.job == before
+
+  expect player.press("u".repeat(20) + "a").contains("The manual says to undo 1 turn.")
+  expect player.press("ua").contains("It says to loosen spoke 15.")
+}
+
 test "there's no advice for a wheel that's ready, or that has lost a spoke" {
   var player = at_the_stand()
   player.true_the_wheel()
