@@ -8,6 +8,16 @@ test "every wheel of every day arrives, and needs work" {
   }
 }
 
+// A wheel with all its spokes can be undone as far as this, so some number of undos always helps.
+test "every wheel of every day has advice as it arrives" {
+  set_time_limit(120s)
+  receipts = List.filled(each(0..customers.all.size), App.new(1).job.receipt())
+  for day in 1..=last_day {
+    var job = App.at_next_arrival(day, receipts).job
+    expect job.ask_for_hint() is not none
+  }
+}
+
 test "the next wheel doesn't depend on what was done to the last" (day: Day) {
   var idle = App.new(day), busy = App.new(day)
   busy.turn(:tighten)

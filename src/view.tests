@@ -481,6 +481,13 @@ test "the screens agree with a plain model of a repair" (
   expect_ride_and_takings(edit player, model)
 }
 
+// Goes straight to the game's actions, since tests make hundreds of these.
+fn Player.make_if_safe(edit self, turn: Turn) {
+  if @app.job.stand.wheel.would_snap(turn) { return }
+  @app.move_by(turn.spoke - @app.selected)
+  @app.turn(turn.direction)
+}
+
 type TurnsToGo = Int where 1 <= it <= 7
 
 test "wherever advice has led, the model finds no shorter way within five turns" (
@@ -491,11 +498,7 @@ test "wherever advice has led, the model finds no shorter way within five turns"
 ) {
   set_time_limit(120s)
   var player = at_customer(day, served)
-  for turn in meddling {
-    if not player.app.job.stand.wheel.would_snap(turn) {
-      player.make("{turn.spoke + 1} {turn.direction.sign}")
-    }
-  }
+  for turn in meddling { player.make_if_safe(turn) }
 
   undone = min(turns_to_go, player.follow_advice().size)
   _ = player.press("u".repeat(undone))
@@ -503,6 +506,44 @@ test "wherever advice has led, the model finds no shorter way within five turns"
   job = player.app.job
   model = Model.new(job.customer.order, job.stand.wheel, job.patience)
   expect model.turns_from_ready() == if undone <= 5 { undone } else { none }
+}
+
+test "advice gives the fewest undos that will do, and then trues the wheel without a snap" (
+  day: app.Day,
+  served: Served,
+  last: rim.Position,
+  meddling: List<Turn>,
+) {
+  set_time_limit(120s)
+  var player = at_customer(day, served)
+
+  // Advice is stuck once two neighbors would each snap if the other were loosened.
+  for _ in 0..20 {
+    for spoke in 0..=last { player.make_if_safe(Turn { spoke, direction: :tighten }) }
+  }
+
+  for _ in 0..4 {
+    player.make_if_safe(Turn { spoke: last, direction: :loosen })
+  }
+
+  for turn in meddling.first_items(30) { player.make_if_safe(turn) }
+
+  before = player.app.job
+  advice = player.advice()
+  if not before.is_ready() and not advice.contains("spoke") {
+    expect player.app.job == before
+
+    var undone = 0
+    while not player.app.job.is_ready() and player.advised_keys() is none {
+      expect player.press("u").contains("Undid")
+      undone += 1
+    }
+
+    expect advice == "undo {undone} {if undone == 1 { "turn" } else { "turns" }}"
+  }
+
+  _ = player.follow_advice()
+  expect player.press("").contains("Ready to ride.") and snap_count(player.app) == 0
 }
 
 // Finds out by making the turn on a copy, so it doesn't share a mistake with the warning.
