@@ -21,7 +21,7 @@ pub type Notice =
   | nothing_to_undo
   | hint(Turn)
   | no_hint
-  | undo_advised
+  | undo_advised(Size)
 
 pub type LegsRidden = Int where 0 <= it <= leg_count
 
@@ -198,7 +198,7 @@ pub fn App.ask_for_hint(edit self) {
 
   turn = @job.ask_for_hint() else {
     is_past_advice = @job.is_ready() or @job.stand.wheel.has_lost_a_spoke()
-    @notice = if is_past_advice { :no_hint } else { :undo_advised }
+    @notice = if is_past_advice { :no_hint } else { :undo_advised(@job.undos_needed()) }
     return
   }
 

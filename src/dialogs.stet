@@ -29,7 +29,7 @@ const lessons: List<(Text, Text)> = [
   ),
   (
     "Stuck?",
-    "Press a for advice. It keeps the customer waiting {job.hint_cost} turns. Within {shortcut.reach} turns of ready, it takes the shortest way.",
+    "Press a for advice. It keeps the customer waiting {job.hint_cost} turns. Within {shortcut.reach} turns of ready, it takes the shortest way. On a wheel that's far too tight, it says how many turns to undo, for free.",
   ),
 ]
 

@@ -86,6 +86,20 @@ pub fn Job.ask_for_hint(edit self) -> Turn? {
   hint
 }
 
+// Returns the fewest undos after which the wheel is ready, or has a hint.
+pub fn Job.undos_needed(self) -> Size {
+  require not @stand.wheel.has_lost_a_spoke()
+
+  // Turning back and forth repeats the same few wheels, and each only has to be tried once.
+  var earlier = copy self, stuck = Set<Wheel>()
+  while stuck.has(earlier.stand.wheel) or (not earlier.is_ready() and earlier.next_hint() is none) {
+    stuck.add(earlier.stand.wheel)
+    _ = earlier.undo() else panic("every wheel has a hint as it arrives")
+  }
+
+  @stand.history.size - earlier.stand.history.size
+}
+
 // A wheel that's nearly ready is finished the shortest way. Any other heads for its cure.
 fn Job.next_hint(self) -> Turn? {
   if @is_ready() or @stand.wheel.has_lost_a_spoke() { return none }
@@ -103,7 +117,7 @@ fn Job.hint_toward_cure(self) -> Turn? {
 // On a very tight wheel, hints toward the cure can end at two neighbors that would each snap if the
 // other were loosened. So this follows them all on a copy, before the player pays for the first.
 fn Job.hints_would_finish(self) -> Bool {
-  var rehearsal = copy self
+  var rehearsal = Job { ..self, stand: @stand.without_history() }
   while not rehearsal.is_ready() {
     turn = rehearsal.hint_toward_cure() else return false
     rehearsal.turn(turn) catch _ { panic("a hint is never refused") }

@@ -33,6 +33,9 @@ pub type Stand {
 
 pub fn Stand.new(wheel: Wheel) -> Stand { Stand { wheel } }
 
+// Returns a copy with nothing to undo, which is quick to make however long the history is.
+pub fn Stand.without_history(self) -> Stand { Stand { wheel: @wheel, turns: @turns } }
+
 pub fn Stand.turn(edit self, turn: Turn) {
   claim fails == ((old @wheel).refusal(turn) is not none)
   claim if fails { identical(self, old self) } else { @wheel == (old @wheel).turned(turn) }

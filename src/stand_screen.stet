@@ -100,7 +100,8 @@ fn notice_text(notice: Notice) -> Run {
     :hint(turn) =>
       "You thumb through the manual. It says to {turn.direction.name} spoke {turn.spoke + 1}."
     :no_hint => "The manual has nothing to suggest for this wheel."
-    :undo_advised => "Some spokes are far too tight. The manual says to undo a few turns."
+    :undo_advised(count) =>
+      "Some spokes are far too tight. The manual says to undo {count.with_noun("turn", "turns")}."
   }
 
   Run { text, style: if notice is :snapped { look.bad } else { look.accent } }
