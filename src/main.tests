@@ -10,18 +10,20 @@ with Env = FakeEnv.new(),
   Stdout, Console = FakeStdout.new(),
   Terminal = FakeTerminal.new()
 
-test "q quits, and the terminal is put back" {
+test "q and y quit, and the terminal is put back" {
   // If the q were lost, the program would rightly keep running.
   run_as_written()
-  Stdin.after(1s, "+")
+  Stdin.after(1s, "\r+")
   Stdin.after(2s, "q")
+  Stdin.after(3s, "y")
   expect main() == 0 and Terminal.mode is :normal
   expect Stdout.out.contains("TRUE THE WHEEL")
+    and Stdout.out.contains("Quit and lose today's work?")
 }
 
-test "Ctrl-C isn't a success" {
+test "Ctrl-C quits at once, even from the question, and isn't a success" {
   run_as_written()
-  Stdin.after(1s, "\x03")
+  Stdin.after(1s, each("\x03", "\r\x03", "\rq\x03"))
   expect main() == 130
 }
 
