@@ -281,6 +281,31 @@ test "with nothing to lose, q quits at once, even from the help" {
   expect player.session.has_quit()
 }
 
+test "no single key ends a day that's begun, on any screen or in any box" {
+  set_time_limit(120s)
+  day = "{enter}{enter}y{enter}{enter}".repeat(6)
+  played = each(0..=day.size)
+  has_begun = 0 < played < day.size
+  var start = Player.new()
+  is_asking = start.press(day[..played] + each("", "?", "q")).contains(quit_question)
+
+  // This is every ASCII key but Ctrl-C, and the arrows.
+  characters = List.filled_by(128, code => "{Char(u8(code))}").filter(key => key != "\x03")
+  for key in characters + [up, down, left, right] {
+    var player = Player { app: start.app, session: ui.Session.new((80, 24)) }
+    screen = player.press(key)
+    expect player.session.has_quit()
+      == if is_asking { key == "y" } else { key == "q" and not has_begun }
+    if has_begun {
+      expect player.app.day == 1 and player.app.receipts.size >= start.app.receipts.size
+    }
+
+    if is_asking and not ["y", "n", escape].has(key) {
+      expect screen.contains(quit_question) and player.app == start.app
+    }
+  }
+}
+
 test "advice names a spoke, selects it and costs five turns" {
   expect stand_after("").contains("within 26 turns")
   for part in ["It says to loosen spoke 4.", "> 4  R", "within 21 turns"] {
