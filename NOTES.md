@@ -2,7 +2,6 @@
 
 ## Open questions about the spec
 - Should rule 7 hold for a spoke that has gone slack? Today it doesn't. A turn that only takes up slack still eases the neighbors, so the rim moves away from the hub there, by up to 0.08 mm. That's kept, since the spec has every quarter turn move the rim and slacken the neighbors. If both neighbors are slack too, the turn moves nothing, and still costs patience.
-- Should q ask first? Today it quits at once and the day is lost, and it's next to a, the key for advice.
 - What does undo do once a spoke has snapped? Here a snap is final: neither that turn nor any before it can be undone, though later turns can. There are no spare spokes.
 - Does "every wheel can be brought within tolerance" still hold after a snap? Here it's a promise about the wheel as it arrives.
 - What does it cost to keep a customer waiting? Here it costs only a tip, and waiting is counted in turns of the wrench, not by the clock. The fee depends on the ride alone.
@@ -17,6 +16,7 @@
 7. Tightening a spoke pulls the rim to its side and toward the hub, and slackens its neighbors.
 8. When the wheel is within five turns of ready, each advised turn leaves it one turn nearer. Only turns that aren't refused and snap nothing count.
 9. Following advice, undoing as many turns as it says, trues any wheel that has all its spokes, and snaps none.
+10. No single key but Ctrl-C can end a day that I've begun.
 
 ## Other rules
 - "Within tolerance" covers wobble and roundness at every spoke, and a range of tensions that's safe for the customer's load and road.
@@ -31,4 +31,5 @@
 - An arrow beside a wobble or a hop says whether it got bigger (↑) or smaller (↓), whichever side it's on. There's none if its size changed by less than 0.03 mm.
 - On each leg, the ride counts the spokes that snapped, or if none did, those that went slack. One that snapped earlier counts as slack.
 - A wheel that isn't ready is ridden only after the player confirms it.
+- Only y, n and Esc answer "Quit and lose today's work?". It takes the place of any open box, costs no patience and changes nothing, though a ride runs on behind it.
 - Nothing is saved. Takings start again each day, and day 1 follows day 9,999.

@@ -24,7 +24,8 @@ Clear every `!` and the wheel is ready. Where the rim leans left, tighten an R s
 | a | Gives advice, while the customer waits |
 | Enter | Rides the wheel, or carries on |
 | ? | Explains how to true a wheel |
-| q | Quits |
+| q | Quits. It asks first, except at the first customer's arrival and once the stand has closed |
+| Ctrl-C | Quits at once |
 
 ## What's proved
 - **Undo.** Undoing a turn that snapped nothing restores exactly the earlier wheel, and what could be undone before it, even if you've chosen another spoke or taken advice since.

@@ -27,7 +27,7 @@ pub type LegsRidden = Int where 0 <= it <= leg_count
 
 pub type Scene = arrival | stand | ride(LegsRidden) | closing
 
-pub type Dialog = help | confirm_ride
+pub type Dialog = help | confirm_ride | confirm_quit
 
 pub type App {
   pub readonly day: Day,
@@ -91,6 +91,14 @@ fn App.at_next_arrival(day: Day, take receipts: List<Receipt>) -> App {
 }
 
 pub fn App.takings(self) -> Cents { @receipts.sum(receipt => receipt.pay + receipt.tip) }
+
+pub fn App.has_work_to_lose(self) -> Bool {
+  match @scene {
+    :arrival => not @receipts.is_empty()
+    :stand | :ride(_) => true
+    :closing => false
+  }
+}
 
 // Goes on to the next scene. During a ride, it skips to the end.
 pub fn App.go_on(edit self) {

@@ -37,6 +37,7 @@ pub fn show(edit app: App, dialog: Dialog) {
   match dialog {
     :help => help(edit app)
     :confirm_ride => confirm_ride(edit app)
+    :confirm_quit => confirm_quit(edit app)
   }
 }
 
@@ -49,7 +50,7 @@ fn help(edit app: App) {
       })
     }
 
-    ui.label("Esc closes this", style: look.faint)
+    ui.label("Esc closes this. q quits, but asks first if there's work to lose.", style: look.faint)
     if ui.is_pressed(:enter) or ui.is_pressed(:char('?')) { app.dialog = none }
     ways_out(edit app)
   })
@@ -66,7 +67,21 @@ fn confirm_ride(edit app: App) {
   })
 }
 
+// Neither Enter nor q answers this, so that a key that's pressed twice can't lose the day.
+fn confirm_quit(edit app: App) {
+  ui.dialog("confirm quit", "Quit and lose today's work?", () => {
+    ui.label("y quit  n go back", style: look.faint)
+    if ui.is_pressed(:char('y')) { ui.quit() }
+    if ui.is_pressed(:char('n')) or ui.is_pressed(:escape) { app.dialog = none }
+  })
+}
+
+// The question takes the place of any box that's open.
+pub fn quit_or_ask(edit app: App) {
+  if app.has_work_to_lose() { app.dialog = :confirm_quit } else { ui.quit() }
+}
+
 fn ways_out(edit app: App) {
   if ui.is_pressed(:escape) { app.dialog = none }
-  if ui.is_pressed(:char('q')) { ui.quit() }
+  if ui.is_pressed(:char('q')) { quit_or_ask(edit app) }
 }

@@ -17,7 +17,7 @@ pub fn show(edit app: App) {
   }
 
   if ui.is_pressed(:enter) { app.go_on() }
-  if ui.is_pressed(:char('q')) { ui.quit() }
+  if ui.is_pressed(:char('q')) { dialogs.quit_or_ask(edit app) }
   if ui.is_pressed(:char('?')) { app.dialog = :help }
   if app.dialog is some(dialog) { dialogs.show(edit app, dialog) }
 }
