@@ -82,6 +82,19 @@ test "hints never run out partway, however tight the wheel" (seed: Int, last: ri
   expect job.is_ready()
 }
 
+test "the same wheel gets the same hint, however it got there" (seed: Int, turns_left: u8) {
+  set_time_limit(120s)
+  var direct = job_for(seed.floor_mod(customers.all.size), seed), roundabout = copy direct
+  turns = direct.cure.reversed()[..direct.cure.size - turns_left % direct.cure.size]
+  for turn in turns {
+    direct.turn(turn)
+    for step in [turn, turn.reversed(), turn] { roundabout.turn(step) }
+  }
+
+  expect direct.stand.wheel == roundabout.stand.wheel
+  expect direct.ask_for_hint() == roundabout.ask_for_hint()
+}
+
 test "a hint takes five turns' time, and there's none after a snap" {
   var job = job_for(0, 1)
   expect job.ask_for_hint() is not none and job.waited == 5

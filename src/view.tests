@@ -375,6 +375,17 @@ test "advice says how many turns to undo, for free, and undoes none itself" {
   expect player.press("ua").contains("It says to loosen spoke 15.")
 }
 
+test "advice counts back through thousands of turns" {
+  var player = at_customer(2, 3)
+  player.make("14 +1, 15 +1, ".repeat(5) + "13 -1, 8 +1")
+  for _ in 0..2000 {
+    player.app.turn(:loosen)
+    player.app.turn(:tighten)
+  }
+
+  expect player.advice() == "undo 4,002 turns"
+}
+
 test "there's no advice for a wheel that's ready, or that has lost a spoke" {
   var player = at_the_stand()
   player.true_the_wheel()
