@@ -106,9 +106,14 @@ fn can_finish(turns: Size, wheel: Wheel, order: Order, edit dead_ends: DeadEnds)
   false
 }
 
-// The most that one turn can move the rim anywhere, in microns.
+// The most that one turn can move the rim sideways anywhere, in microns.
 const max_wobble_change = 220
-const max_hop_change = 240
+
+// The same for roundness. A spoke's neighbors take back part of its pull, unless they're slack. No
+// spoke that this many turns can bring into the safe range is slack, if that range is high enough.
+fn max_hop_change(turns: Size, safe: SafeRange) -> Int {
+  if safe.low / turn_gain >= turns { 160 } else { 240 }
+}
 
 // Whether the faults are small enough that this many turns might mend them. Most of the wheels in a
 // search fail this early, which is why it doesn't work out the whole shape first.
@@ -121,7 +126,7 @@ fn is_near(turns: Size, wheel: Wheel, order: Order) -> Bool {
   if tensions.sum(tension => max(0, tension - safe.high)) > turns * turn_gain { return false }
 
   max_wobble = order.tolerance + turns * max_wobble_change
-  max_hop = order.tolerance + turns * max_hop_change
+  max_hop = order.tolerance + turns * max_hop_change(turns, safe)
   for at, bare in wheel.bare_rim {
     pull = rim.pull_at(tensions, at)
     if (bare.wobble + pull.wobble).abs() > max_wobble { return false }

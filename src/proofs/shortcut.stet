@@ -51,7 +51,7 @@ spec fn excess(tensions: Tensions, safe: SafeRange) -> Int {
   tensions.sum(tension => max(0, tension - safe.high))
 }
 
-spec fn has_small_faults(turns: Int, wheel: Wheel, order: Order) -> Bool {
+spec fn has_small_faults(turns: Size, wheel: Wheel, order: Order) -> Bool {
   tensions = wheel.tensions()
   shortfall(tensions, order.route.safe_range()) <= turns * turn_gain
     and excess(tensions, order.route.safe_range()) <= turns * turn_gain
@@ -59,12 +59,11 @@ spec fn has_small_faults(turns: Int, wheel: Wheel, order: Order) -> Bool {
       (wheel.bare_rim[at].wobble + rim.wobble_from(tensions, at)).abs()
           <= order.tolerance + turns * max_wobble_change
         and (wheel.bare_rim[at].hop + rim.hop_from(tensions, at)).abs()
-          <= order.tolerance + turns * max_hop_change
+          <= order.tolerance + turns * max_hop_change(turns, order.route.safe_range())
     }
 }
 
-proof fn only_a_near_wheel_is_within(turns: Int, wheel: Wheel, order: Order) {
-  require turns >= 0
+proof fn only_a_near_wheel_is_within(turns: Size, wheel: Wheel, order: Order) {
   claim if is_within(turns, wheel, order) { has_small_faults(turns, wheel, order) }
   decreases turns
 
@@ -80,17 +79,20 @@ proof fn only_a_near_wheel_is_within(turns: Int, wheel: Wheel, order: Order) {
   }
 }
 
-proof fn one_turn_mends_little(turns: Int, wheel: Wheel, turn: Turn, turned: Wheel, order: Order) {
-  require wheel.safely_turned(turn) == turned, has_small_faults(turns - 1, turned, order)
+proof fn one_turn_mends_little(turns: Size, wheel: Wheel, turn: Turn, turned: Wheel, order: Order) {
+  require turns > 0, wheel.safely_turned(turn) == turned, has_small_faults(turns - 1, turned, order)
 
   claim has_small_faults(turns, wheel, order)
 
   before = wheel.tensions()
   after = turned.tensions()
-  tensions_change_little(before, after, turn, order.route.safe_range())
+  safe = order.route.safe_range()
+  tensions_change_little(before, after, turn, safe)
+  prove every at in 0..spoke_count { after[at] >= safe.low - shortfall(after, safe) }
+  prove if safe.low / turn_gain >= turns { is_taut(before, after, turn) }
   prove every at in 0..spoke_count {
     (rim.wobble_from(after, at) - rim.wobble_from(before, at)).abs() <= max_wobble_change
-      and (rim.hop_from(after, at) - rim.hop_from(before, at)).abs() <= max_hop_change
+      and (rim.hop_from(after, at) - rim.hop_from(before, at)).abs() <= max_hop_change(turns, safe)
   } by {
     rim_moves_little(before, after, turn, at)
   }
@@ -106,6 +108,13 @@ spec fn differ_by(before: Tensions, after: Tensions, turn: Turn) -> Bool {
       else => gain == 0
     }
   }
+}
+
+// Whether the spoke and its neighbors all felt the whole of the turn.
+spec fn is_taut(before: Tensions, after: Tensions, turn: Turn) -> Bool {
+  gain = after[turn.spoke] - before[turn.spoke]
+  (previous, next) = (around(turn.spoke, -1), around(turn.spoke, 1))
+  gain == 4 * (before[previous] - after[previous]) and gain == 4 * (before[next] - after[next])
 }
 
 proof fn tensions_change_little(before: Tensions, after: Tensions, turn: Turn, safe: SafeRange) {
@@ -124,7 +133,8 @@ proof fn rim_moves_little(before: Tensions, after: Tensions, turn: Turn, at: Pos
   require differ_by(before, after, turn)
 
   claim (rim.wobble_from(after, at) - rim.wobble_from(before, at)).abs() <= max_wobble_change
-  claim (rim.hop_from(after, at) - rim.hop_from(before, at)).abs() <= max_hop_change
+  claim (rim.hop_from(after, at) - rim.hop_from(before, at)).abs()
+    <= if is_taut(before, after, turn) { 160 } else { 240 }
 
   (previous, next) = (around(turn.spoke, -1), around(turn.spoke, 1))
   first = before.with_item_at(turn.spoke, after[turn.spoke])
