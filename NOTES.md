@@ -1,19 +1,13 @@
 # Notes
 
-## Open questions about the spec
-- Should rule 7 hold for a spoke that has gone slack? Today it doesn't. A turn that only takes up slack still eases the neighbors, so the rim moves away from the hub there, by up to 0.08 mm. That's kept, since the spec has every quarter turn move the rim and slacken the neighbors. If both neighbors are slack too, the turn moves nothing, and still costs patience.
-- What does undo do once a spoke has snapped? Here a snap is final: neither that turn nor any before it can be undone, though later turns can. There are no spare spokes.
-- Does "every wheel can be brought within tolerance" still hold after a snap? Here it's a promise about the wheel as it arrives.
-- What does it cost to keep a customer waiting? Here it costs only a tip, and waiting is counted in turns of the wrench, not by the clock. The fee depends on the ride alone.
-
 ## Rules that must always hold
-1. Undo gives me back exactly the wheel I had, unless that turn snapped a spoke.
-2. Every wheel that arrives can be brought within tolerance by turning only its free spokes.
+1. Undo gives me back exactly the wheel I had, unless that turn snapped a spoke. A snap is final: neither that turn nor any before it can be undone, though later turns can.
+2. Every wheel, as it arrives, can be brought within tolerance by turning only its free spokes. That isn't promised after a snap.
 3. The ride depends on the tensions I left, and never on luck or on how I got there.
 4. A wheel that the stand calls ready stays straight, and earns the whole fee.
 5. A straighter ride never pays less.
 6. A rusted spoke never turns.
-7. Tightening a spoke pulls the rim to its side and toward the hub, and slackens its neighbors.
+7. Tightening a spoke that's pulling draws the rim to its side and toward the hub, and slackens its neighbors. Taking up slack may move the rim the other way, or not at all.
 8. When the wheel is within five turns of ready, each advised turn leaves it one turn nearer. Only turns that aren't refused and snap nothing count.
 9. Following advice, undoing as many turns as it says, trues any wheel that has all its spokes, and snaps none.
 10. No single key but Ctrl-C can end a day that I've begun.
@@ -22,6 +16,7 @@
 - "Within tolerance" covers wobble and roundness at every spoke, and a range of tensions that's safe for the customer's load and road.
 - Pay goes by the worst wobble or hop at any point of the ride. It falls evenly from the whole fee at the tolerance to nothing at three times that, and every wheel arrives at least that bent.
 - The tip is a quarter of the fee, for a ride that stays within tolerance after a wait that's within the customer's patience.
+- Waiting costs only the tip, and is counted in turns of the wrench, not by the clock.
 - A quarter turn costs one turn of patience, and advice five. Undo and a refused turn cost none, and undo gives none back.
 - Loosening a spoke tightens its neighbors, and can snap one, even a rusted one. The stand warns of any turn of the chosen spoke that would snap one, whatever else it's saying, but allows it.
 - A spoke with no tension can't be loosened further.
