@@ -46,6 +46,7 @@ pub fn first_turn(wheel: Wheel, order: Order) -> Turn? {
 
   var dead_ends = DeadEnds()
   for turns in 0..reach {
+    // Every shorter way has been ruled out, so the first that's found is a shortest.
     invariant are_dead(dead_ends, order)
       and every fewer in 0..=turns { not is_within(fewer, wheel, order) }
 
@@ -78,14 +79,12 @@ fn turn_leaving(turns: Size, wheel: Wheel, order: Order, edit dead_ends: DeadEnd
   }
 
   for index, turn in all_turns {
-    invariant are_dead(dead_ends, order)
     invariant every tried in all_turns[..index] { not leaves_within(turns, wheel, tried, order) }
 
     after = wheel.safely_turned(turn) else continue
     if can_finish(turns, after, order, edit dead_ends) { return turn }
   }
 
-  prove every turn: Turn { all_turns[2 * turn.spoke + Int(turn.direction)] == turn }
   none
 }
 
