@@ -15,6 +15,8 @@ It looks best at 80 by 24 or larger, and needs 47 columns to show all the figure
 
 Clear every `!` and the wheel is ready. Where the rim leans left, tighten an R spoke and loosen an L. At a flat spot (-), loosen one of each. A spoke snaps above 160.
 
+If five turns or fewer can make the wheel ready, advice takes a shortest way. Further out, it heads for a cure that may be longer than yours. On a wheel that's far too tight, it says how many turns to undo, for free.
+
 | Key | What it does |
 |-|-|
 | ↑ ↓, or k j | Chooses a spoke |
@@ -34,21 +36,24 @@ Clear every `!` and the wheel is ready. Where the rim leans left, tighten an R s
 - **Pay.** It goes by the rim's worst wobble or hop, at the start or after any leg of the ride. A straighter ride never pays less, and only one that stays within tolerance earns the whole fee. A wheel that's ready gets no worse on the road, so it always does. The customers come in order, and each pays once, as they leave, for the wheel as it then stands.
 - **The tip.** It's a quarter of the fee if the ride stays within tolerance and the wait was within the customer's patience, whether or not the wheel was ready. Otherwise there's none.
 - **Patience.** A quarter turn costs one turn of it, and advice that names a turn costs five. Nothing else costs any, not even asking again while that advice is showing, and nothing gives any back.
-- **A turn.** Tightening a spoke pulls the rim at that spoke to its side and toward the hub, slackens each neighbor that's pulling, and leaves the other spokes alone. Loosening does the reverse. This leaves out a turn that snaps a spoke, or that takes up or lets out slack, which can move the rim the other way (see NOTES.md).
+- **Advice near the end.** If a wheel needs work and has all its spokes, and five turns or fewer can make it ready with none refused and no snap, then advice names a turn. That turn leaves it one turn nearer.
+- **A turn.** Tightening a spoke pulls the rim at that spoke to its side and toward the hub, slackens each neighbor that's pulling, and leaves the other spokes alone. Loosening does the reverse. This leaves out a turn that snaps a spoke, or that takes up or lets out slack, which can move the rim the other way, or not at all (see NOTES.md).
 - **Rust and snaps.** A rusted or snapped spoke is never turned, and no turn or undo mends one. No spoke snaps on the stand at 160 or less, and the turn that advice suggests is for the spoke that it chooses, and never snaps one.
 
 The proofs stop at the game's actions in src/app.stet. They don't cover which key does what, or anything that's drawn. They're about calls that return, so they don't rule out a crash.
 
 ## What's checked at run time
 - That a wheel arrives too bent to earn anything. The game draws wheels until one is.
-- That following the advice to its end would true the wheel. If it wouldn't, the advice is to undo.
+- That heading for the cure would true a wheel that's more than five turns from ready. If it wouldn't, the advice is to undo.
 - Overflows and indexes.
 
 ## What's only tested
-- That all six wheels of all 9,999 days do arrive.
+- That all six wheels of all 9,999 days do arrive, and have advice as they do.
 - How far a turn moves the tensions and the rim, that a spoke does snap above 160, what the road does to a slack or tight one, and how much of the fee a partly trued wheel earns.
-- That there's advice for any unfinished wheel that has all its spokes, after undoing if it says to.
+- That the number of undos in advice is the fewest that will do, and that following advice, undos included, trues any wheel that has all its spokes.
+- That the same wheel always gets the same advice.
+- That no single key but Ctrl-C ends a day that you've begun, and that no key reaches the wheel behind the question.
 - That the stand warns of just the turns that would snap a spoke.
 - The keys, that they can't touch a wheel during its ride, the screens, and adding up the day's takings.
 
-One test plays generated keys on the game and on a plain model (src/model.tests), and compares the figures on the screen, from the table of spokes to the pay.
+One test plays generated keys on the game and on a plain model (src/model.tests), and compares the figures on the screen, from the table of spokes to the pay. In another, the model tries every way of up to five turns, and finds none shorter than advice's.
