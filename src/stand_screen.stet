@@ -59,8 +59,7 @@ fn is_typed(keys: Str) -> Bool {
 
 fn customer_line(job: Job) {
   tip = if job.tip_on_offer() > 0 {
-    turns_left = (job.patience - job.waited).with_noun("turn", "turns")
-    "and {look.money(job.tip_on_offer())} tip within {turns_left}"
+    "and {look.money(job.tip_on_offer())} tip {deadline(job.patience - job.waited)}"
   } else {
     "but too late for a tip"
   }
@@ -69,6 +68,10 @@ fn customer_line(job: Job) {
     ui.label(job.customer.name, style: look.strong, width: :fill)
     ui.label("{look.money(job.customer.order.fee)} fee, {tip}")
   })
+}
+
+fn deadline(turns_left: Int) -> Text {
+  if turns_left == 0 { "if ridden now" } else { "within {turns_left.with_noun("turn", "turns")}" }
 }
 
 fn verdict(job: Job) -> Run {

@@ -162,6 +162,13 @@ test "the customer's patience runs out" {
   expect player.press("ll").contains("$8.00 fee, but too late for a tip")
 }
 
+test "with no turns left, the tip is for a wheel that's ridden now" {
+  var player = at_the_stand()
+  player.make("4 +1, 4 -1, ".repeat(12) + "4 +1, 4 -1")
+  expect player.press("").contains("$8.00 fee, and $2.00 tip if ridden now")
+  expect player.press("q").contains(quit_question)
+}
+
 test "any keys can be pressed on a screen of any size" (choices: List<u8>, columns: u8, rows: u8) {
   var player = Player.new(size: (Int(columns), Int(rows) % 50))
   _ = player.press("")
@@ -509,9 +516,11 @@ fn expect_stand(screen: Str, model: Model) {
   }
 
   expect screen.contains("Ready to ride.") == not rows[4..20].any(row => row.contains("!"))
-  expect screen.contains(
-    if model.patience_left >= 0 { "tip within {model.patience_left} turn" } else { "too late" }
-  )
+  expect screen.contains(match model.patience_left.sign() {
+    1 => "tip within {model.patience_left} turn"
+    0 => "tip if ridden now"
+    else => "too late"
+  })
 }
 
 fn expect_ride_and_takings(edit player: Player, model: Model) {
