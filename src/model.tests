@@ -128,9 +128,9 @@ pub fn Model.turns_from_ready(self) -> Int? {
   none
 }
 
-// Returns the runout at the start of the ride, and after each leg.
-pub fn Model.ride(self) -> List<Int> {
-  var ridden = copy self, runouts: List<Int> = [@runout()]
+// Returns the wheel at the start of the ride, and after each leg.
+fn Model.moments(self) -> List<Model> {
+  var ridden = copy self, moments: List<Model> = [self]
   for dip in @dips() {
     for at in 0..16 {
       missing = max(0, dip - ridden.tension(at))
@@ -139,10 +139,41 @@ pub fn Model.ride(self) -> List<Int> {
       if ridden.tension(at) + dip / 3 > 160 { ridden.spokes[at].condition = :snapped }
     }
 
-    runouts.push(ridden.runout())
+    moments.push(ridden)
   }
 
-  runouts
+  moments
+}
+
+pub fn Model.ride(self) -> List<Int> { @moments().map(moment => moment.runout()) }
+
+pub fn Model.worst_place(self) -> Text {
+  // The least of these is the largest fault, then the earliest, the lowest spoke, and wobble.
+  var faults = List<(Int, Int, Int, Int)>()
+  for time, moment in @moments() {
+    for at in 0..16 {
+      (wobble, hop) = moment.faults(at)
+      faults.push((-wobble.abs(), time, at, 0))
+      faults.push((-hop.abs(), time, at, 1))
+    }
+  }
+
+  (_, _, at, kind) = faults.sorted()[0]
+  "{["wobble", "roundness"][kind]} at spoke {at + 1}"
+}
+
+// Returns the numbers of the spokes that end the ride snapped, and of the others that went slack.
+pub fn Model.failed_spokes(self) -> (List<Int>, List<Int>) {
+  var snapped = List<Int>(), slack = List<Int>()
+  for at, spoke in @moments()[5].spokes {
+    if spoke.condition is :snapped {
+      snapped.push(at + 1)
+    } else if @dips().any(dip => @tension(at) < dip) {
+      slack.push(at + 1)
+    }
+  }
+
+  (snapped, slack)
 }
 
 pub fn Model.pay(self, worst: Int) -> Int {

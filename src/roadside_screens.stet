@@ -3,12 +3,14 @@ import extra/term_ui as ui
 import extra/tui { Run }
 import ./app { App, LegsRidden }
 import ./customers
+import ./inspection { inspect }
 import ./job { Job, Receipt }
 import ./look { millimeters, money }
 import ./order { Order }
 import ./picture
 import ./ride { Leg, leg_count }
-import ./rim { Shape, Tensions }
+import ./rim { Position, Shape, Tensions }
+import ./wheel { Wheel }
 
 const leg_time = 1s
 
@@ -74,7 +76,7 @@ pub fn show_ride(edit app: App, legs_ridden: LegsRidden) {
       }
     })
 
-    if is_over { settlement(receipt, order) }
+    if is_over { settlement(receipt, wheel, order) }
   })
 
   ui.label("Enter {if is_over { "carry on" } else { "skip" }}  q quit", style: look.faint)
@@ -96,12 +98,31 @@ fn mishap_text(leg: Leg) -> Text {
   if snapped > 0 { "PING! {snapped} snapped" } else if slack > 0 { "{slack} slack" } else { "" }
 }
 
-fn settlement(receipt: Receipt, order: Order) {
+fn settlement(receipt: Receipt, wheel: Wheel, order: Order) {
+  found = inspect(wheel, receipt.ride)
   worst = millimeters(receipt.ride.worst_runout)
   tip = if receipt.tip > 0 { ", and {money(receipt.tip)} tip" } else { "" }
-  ui.text("At its worst it was {worst} mm out, and {millimeters(order.tolerance)} was allowed.")
+  ui.column(() => {
+    ui.text("At its worst it was {worst} mm out, and {millimeters(order.tolerance)} was allowed.")
+    ui.text("That was {found.worst_fault.name} at spoke {found.worst_at + 1}.")
+    spoke_list(found.snapped, "snapped")
+    spoke_list(found.slack, "went slack")
+  })
+
   ui.text("“{parting_words(receipt.pay * 100 / order.fee)}”")
   ui.text("Paid {money(receipt.pay)} of {money(order.fee)}{tip}", style: look.accent)
+}
+
+fn spoke_list(spokes: [Position], fate: Str) {
+  var numbers = spokes.map(spoke => "{spoke + 1}")
+  last = numbers.pop() else return
+  subject = if numbers.is_empty() {
+    "Spoke {last}"
+  } else {
+    "Spokes {numbers.join(", ")} and {last}"
+  }
+
+  ui.text("{subject} {fate}.", style: look.bad)
 }
 
 table parting_words(percent_paid: Int) -> Str {

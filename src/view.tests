@@ -203,6 +203,59 @@ test "the ride says where a spoke snapped or went slack" {
   expect lines[5].ends_with("PING! 1 snapped") and lines[6].ends_with("1 slack")
 }
 
+// Returns the words to the right of the picture as one line, since they're wrapped to fit there.
+fn beside_picture(screen: Str) -> Text {
+  var words = ""
+  for line in screen.lines() {
+    for column, char in line.char_list() {
+      if column > 40 { words.push_char(char) }
+    }
+
+    words.push(' ')
+  }
+
+  words.words().list().join(" ")
+}
+
+// Returns the numbers in the settlement's list that ends with these words.
+fn listed(screen: Str, ending: Str) -> List<Int> {
+  (before, some(_)) = beside_picture(screen).cut_text(ending) else return []
+  (_, some(list)) = before.cut_last('.') else panic("a list follows a sentence")
+  list.replace(",", "").words().filter_map(word => word.to_int())
+}
+
+test "the settlement says where the rim was worst, and lists the spokes that failed" {
+  (served, findings) = each(
+    (0, "wobble at spoke 4. “"),
+    (2, "wobble at spoke 1. Spokes 1, 2, 4, 6, 8, 10, 11, 12, 13, 14 and 15 went slack. “"),
+    (3, "wobble at spoke 14. Spokes 4, 7, 10 and 14 snapped. “"),
+  )
+  var player = at_customer(1, served)
+  expect beside_picture(player.ride()).contains(findings)
+}
+
+test "the settlement lists a spoke that snapped on the stand" {
+  var player = at_the_stand()
+  player.make("4 +8")
+  expect beside_picture(player.ride()).contains(". Spoke 4 snapped. “")
+}
+
+test "the settlement fits the screen, however the spokes divide between its lists" {
+  tight = each(0..=16)
+  var player = at_the_stand()
+  for _ in 0..20 {
+    for spoke in 0..16 {
+      player.make_if_safe(Turn { spoke, direction: if spoke < tight { :tighten } else { :loosen } })
+    }
+  }
+
+  job = player.app.job
+  model = Model.new(job.customer.order, job.stand.wheel, job.patience)
+  screen = player.ride()
+  expect (listed(screen, "snapped."), listed(screen, "went slack.")) == model.failed_spokes()
+  expect screen.contains(" of $8.00\n") and screen.contains("Enter carry on")
+}
+
 test "the ride goes by a leg at a time, and the wheel can't be touched" {
   var player = at_the_stand()
   expect not player.press("{enter}y").contains("Smooth lane")
@@ -535,6 +588,8 @@ fn expect_ride_and_takings(edit player: Player, model: Model) {
   }
 
   expect screen.contains("it was {look.millimeters(worst)} mm out")
+  expect screen.contains("That was {model.worst_place()}.")
+  expect (listed(screen, "snapped."), listed(screen, "went slack.")) == model.failed_spokes()
   expect screen.contains("Paid {look.money(pay)} of {look.money(model.order.fee)}{tip_text}\n")
   expect player.press(enter).contains("Takings {look.money(pay + tip)}")
 }
