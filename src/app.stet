@@ -86,7 +86,7 @@ fn App.at_next_arrival(day: Day, take receipts: List<Receipt>) -> App {
   claim result.job.waited == 0
 
   var rng = random.stream(day, receipts.size)
-  job = Job.new(customers.all[receipts.size], edit rng)
+  job = Job.new(customers.all[receipts.size], :roadside, edit rng)
   App { day, receipts, previous_wheel: job.stand.wheel, job }
 }
 

@@ -3,7 +3,8 @@
 // It works backward: it builds the repaired wheel first, and then spoils it a quarter turn at a
 // time, using only free spokes. Making those turns in reverse is a cure.
 import random { Rng }
-import ./order { Order, is_within_tolerance }
+import ./order { Order }
+import ./ride { Route }
 import ./rim { Position, around, spoke_count }
 import ./wheel { Spoke, Turn, Wheel, turning_back_restores }
 
@@ -22,13 +23,22 @@ pub data Damage {
 // The turns in `cure` are to be made from the last to the first.
 pub data BentWheel { wheel: Wheel, cure: List<Turn> }
 
-// Whether the stand allows each turn of the cure, none snaps a spoke, and they end within
-// tolerance.
-pub spec fn is_cured_by(wheel: Wheel, cure: [Turn], order: Order) -> Bool {
-  turn = cure.last() else return is_within_tolerance(wheel, order)
+// Whether the wheel is within any tolerance at all, and safely tensioned for the route.
+spec fn is_perfect(wheel: Wheel, route: Route) -> Bool {
+  tensions = wheel.tensions()
+  every at in 0..spoke_count {
+    wheel.bare_rim[at].wobble + rim.wobble_from(tensions, at) == 0
+      and wheel.bare_rim[at].hop + rim.hop_from(tensions, at) == 0
+      and route.safe_range().low <= tensions[at] <= route.safe_range().high
+  }
+}
+
+// Whether the stand allows each turn of the cure, none snaps a spoke, and they leave it perfect.
+pub spec fn is_cured_by(wheel: Wheel, cure: [Turn], route: Route) -> Bool {
+  turn = cure.last() else return is_perfect(wheel, route)
   wheel.refusal(turn) is none
     and wheel.turned(turn).is_sound()
-    and is_cured_by(wheel.turned(turn), cure[..cure.size - 1], order)
+    and is_cured_by(wheel.turned(turn), cure[..cure.size - 1], route)
 }
 
 // A number of quarter turns for each spoke, where a negative one loosens it.
@@ -39,7 +49,7 @@ const max_draws = 1000
 
 // Returns a wheel that's too bent to earn anything as it is.
 pub fn Damage.bent_wheel(self, order: Order, edit rng: Rng) -> BentWheel {
-  claim is_cured_by(result.wheel, result.cure, order)
+  claim is_cured_by(result.wheel, result.cure, order.route)
   claim result.wheel.is_sound() and rim.runout(result.wheel.shape()) >= 3 * order.tolerance
 
   for _ in 0..max_draws {
@@ -99,7 +109,7 @@ fn Damage.repaired_wheel(
   rusted: [Position],
   edit rng: Rng,
 ) -> Wheel {
-  claim result.is_sound() and is_within_tolerance(result, order)
+  claim result.is_sound() and is_perfect(result, order.route)
 
   safe = order.route.safe_range()
 
@@ -120,13 +130,13 @@ fn Damage.repaired_wheel(
 
 // Makes the plan's turns backward, leaving out any that would snap a spoke or let one go slack.
 fn spoiled(repaired: Wheel, plan: Plan, order: Order) -> BentWheel {
-  proved require repaired.is_sound(), is_within_tolerance(repaired, order)
-  claim result.wheel.is_sound() and is_cured_by(result.wheel, result.cure, order)
+  proved require repaired.is_sound(), is_perfect(repaired, order.route)
+  claim result.wheel.is_sound() and is_cured_by(result.wheel, result.cure, order.route)
 
   var bent = repaired, cure = List<Turn>()
   for turn in turns_against(plan) {
     // Each turn that spoils the wheel adds its reverse to the cure.
-    invariant bent.is_sound() and is_cured_by(bent, cure, order)
+    invariant bent.is_sound() and is_cured_by(bent, cure, order.route)
 
     if bent.refusal(turn) is none and bent.turned(turn).is_sound() {
       proof turning_back_restores(bent, turn)

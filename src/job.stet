@@ -3,6 +3,7 @@ import random { Rng }
 import ./customers { Customer }
 import ./damage { is_cured_by }
 import ./order { Cents }
+import ./premises { Premises }
 import ./ride { Ride }
 import ./rim { Shape }
 import ./shortcut { is_nearly_ready, wastes_nothing }
@@ -26,9 +27,10 @@ pub type Job {
     @customer == old @customer and @patience == old @patience and @waited >= old @waited
   }
 
-pub fn Job.new(customer: Customer, edit rng: Rng) -> Job {
-  claim result.customer == customer and result.waited == 0
-  claim is_cured_by(result.stand.wheel, result.cure, result.customer.order)
+// `customer` has the roadside's terms. The wheel is made from those, so it's the same everywhere.
+pub fn Job.new(customer: Customer, premises: Premises, edit rng: Rng) -> Job {
+  claim result.customer == premises.welcome(customer) and result.waited == 0
+  claim is_cured_by(result.stand.wheel, result.cure, result.customer.order.route)
 
   // The wheel arrives whole, and earns nothing without work.
   claim result.stand.wheel.is_sound() and result.receipt().pay == 0
@@ -37,8 +39,13 @@ pub fn Job.new(customer: Customer, edit rng: Rng) -> Job {
   claim result.waited + result.cure.size <= result.patience
 
   bent = customer.damage.bent_wheel(customer.order, edit rng)
-  patience = bent.cure.size * 3 / 2 + 10
-  Job { customer, stand: Stand.new(bent.wheel), patience, cure: bent.cure }
+  patience = bent.cure.size * 3 / 2 + 10 - premises.haste
+  Job {
+    customer: premises.welcome(customer),
+    stand: Stand.new(bent.wheel),
+    patience,
+    cure: bent.cure,
+  }
 }
 
 pub fn Job.is_ready(self) -> Bool { @customer.order.accepts(@stand.wheel) }
@@ -194,22 +201,23 @@ pub fn Job.receipt(self) -> Receipt uses nothing {
 
 // Any job can be finished for the whole fee and the tip. This makes the cure by the same calls as a
 // player's turns, so it holds for what a turn really costs, and for what the stand really allows.
-pub fn cure_earns_fee_and_tip(customer: Customer, edit rng: Rng) -> Bool {
+pub fn cure_earns_fee_and_tip(customer: Customer, premises: Premises, edit rng: Rng) -> Bool {
   claim succeeds and result
 
-  var job = Job.new(customer, edit rng)
+  var job = Job.new(customer, premises, edit rng)
+  order = premises.welcome(customer).order
   var remaining = copy job.cure
   while remaining.pop() is some(turn) {
     // The turns that remain fit in the patience that remains, and still cure the wheel.
-    invariant job.customer == customer and job.waited + remaining.size <= job.patience
-    invariant is_cured_by(job.stand.wheel, remaining, customer.order)
+    invariant job.customer.order == order and job.waited + remaining.size <= job.patience
+    invariant is_cured_by(job.stand.wheel, remaining, order.route)
 
     job.turn(turn)
     if not job.stand.wheel.is_sound() { return false }
   }
 
   receipt = job.receipt()
-  job.is_ready() and receipt.pay == customer.order.fee and receipt.tip == customer.order.fee / 4
+  job.is_ready() and receipt.pay == order.fee and receipt.tip == order.fee / 4
 }
 
 // The turns that were made, their order and the time that they took make no difference.

@@ -1,8 +1,8 @@
 import ./fixtures { even_wheel, sample_order, tighten }
 
-fn job_for(customer: Size, seed: Int) -> Job {
+fn job_for(customer: Size, seed: Int, premises: Premises = :roadside) -> Job {
   var rng = random.new(seed)
-  Job.new(customers.all[customer], edit rng)
+  Job.new(customers.all[customer], premises, edit rng)
 }
 
 fn Job.make_cure(edit self) {
@@ -17,11 +17,25 @@ fn Job.dither(edit self, turns: Int) {
 }
 
 test "every customer can be made to pay in full, and tip" (seed: Int) {
+  premises = each(Premises.all)
   for index, customer in customers.all {
-    var job = job_for(index, seed)
+    var job = job_for(index, seed, premises)
     job.make_cure()
     receipt = job.receipt()
-    expect job.is_ready() and receipt.pay == customer.order.fee and receipt.tip * 4 == receipt.pay
+    expect job.is_ready()
+      and receipt.pay == premises.welcome(customer).order.fee
+      and receipt.tip * 4 == receipt.pay
+  }
+}
+
+test "all premises get the same wheel, load and road, and differ in patience" (seed: Int) {
+  (premises, turns_less) =
+    each((Premises.market_stall, 5), (Premises.workshop, 10), (Premises.own_shop, 10))
+  for index in 0..customers.all.size {
+    (roadside, here) = (job_for(index, seed), job_for(index, seed, premises))
+    expect here.stand == roadside.stand
+      and here.customer.order.route == roadside.customer.order.route
+    expect here.patience == roadside.patience - turns_less
   }
 }
 
@@ -56,7 +70,8 @@ test "trying a rusted spoke takes no time" {
 }
 
 test "hints true any wheel, even after some meddling" (seed: Int, meddling: [Turn; 12]) {
-  var job = job_for(seed.floor_mod(customers.all.size), seed)
+  set_time_limit(120s)
+  var job = job_for(seed.floor_mod(customers.all.size), seed, each(Premises.all))
   for turn in meddling {
     wheel = job.stand.wheel
     if wheel.refusal(turn) is none and not wheel.would_snap(turn) { job.turn(turn) }
@@ -68,7 +83,7 @@ test "hints true any wheel, even after some meddling" (seed: Int, meddling: [Tur
 
 test "hints never run out partway, however tight the wheel" (seed: Int, last: rim.Position) {
   set_time_limit(120s)
-  var job = job_for(seed.floor_mod(customers.all.size), seed)
+  var job = job_for(seed.floor_mod(customers.all.size), seed, each(Premises.all))
   for _ in 0..20 {
     for spoke in 0..=last {
       wheel = job.stand.wheel
