@@ -1,0 +1,78 @@
+// Plays the game by its keys, with no terminal, for the tests of several modules.
+import extra/term_ui as ui
+import ./app { App }
+import ./view
+
+pub const enter = "\r"
+pub const escape = "\x1b"
+pub const up = "\x1b[A"
+pub const down = "\x1b[B"
+pub const right = "\x1b[C"
+pub const left = "\x1b[D"
+
+pub data Player { app: App, session: ui.Session }
+
+pub fn Player.new(day: app.Day = 1, size: (Int, Int) = (80, 24)) -> Player {
+  Player { app: App.new(day), session: ui.Session.new(size) }
+}
+
+// Returns the text on the screen after these keys.
+pub fn Player.press(edit self, keys: Str) -> Text {
+  @session.send_keys(keys, uses_alt: false)
+  frame = @session.render((edit provider) => with ui.View = edit provider { view.show(edit @app) })
+  frame.text()
+}
+
+// Returns the keys for the turn that advice would give. It asks a copy, so nobody is kept waiting.
+pub fn Player.advised_keys(self) -> Text? {
+  var rehearsal = copy @app.job
+  turn = try rehearsal.ask_for_hint()
+  moves = down.repeat((turn.spoke - @app.selected).floor_mod(16))
+  moves + if turn.direction is :tighten { right } else { left }
+}
+
+pub fn Player.true_the_wheel(edit self) {
+  while @advised_keys() is some(keys) { _ = @press(keys) }
+}
+
+// Rides the wheel whether or not it's ready, and returns the screen at the end of the ride.
+pub fn Player.ride(edit self) -> Text { @press("{enter}y{enter}") }
+
+pub fn at_the_stand() -> Player {
+  var player = Player.new()
+  _ = player.press(enter)
+  player
+}
+
+// Rides the earlier wheels untouched, and puts the next one on the stand.
+pub fn at_customer(day: app.Day, served: Size) -> Player {
+  var player = Player.new(day)
+  _ = player.press("{enter}{enter}y{enter}{enter}".repeat(served) + enter)
+  player
+}
+
+// Makes turns such as "1 +1, 3 -2", which tightens spoke 1 once and then loosens spoke 3 twice.
+pub fn Player.make(edit self, turns: Str) {
+  for entry in turns.split(',') {
+    [spoke, count] = entry.words().filter_map(word => word.to_int()) else panic("bad turns")
+    moves = down.repeat((spoke - 1 - @app.selected).floor_mod(16))
+    _ = @press(moves + (if count > 0 { right } else { left }).repeat(count.abs()))
+  }
+}
+
+// Asks for advice, and returns what the screen has after "says to".
+pub fn Player.advice(edit self) -> Text {
+  (_, some(rest)) = @press("a").cut_text("says to ") else return ""
+  rest.cut('.').0
+}
+
+// Asks for advice and makes its turn, until it names none. Returns the turns that it named.
+pub fn Player.follow_advice(edit self) -> List<Text> {
+  var followed = List<Text>()
+  loop {
+    advice = @advice()
+    if not advice.contains("spoke") { return followed }
+    _ = @press(if advice.starts_with("tighten") { right } else { left })
+    followed.push(advice)
+  }
+}
