@@ -1,5 +1,6 @@
 // The state of the game, and what the player can do to it. This module doesn't draw anything.
 import random
+import ./career { Career }
 import ./customers
 import ./job { Job, Receipt }
 import ./order { Cents }
@@ -31,6 +32,7 @@ pub type Dialog = help | confirm_ride | confirm_quit
 
 pub type App {
   pub readonly day: Day,
+  pub readonly career: Career?,
   pub readonly scene: Scene = :arrival,
   pub dialog: Dialog? = none,
   // One for each customer who has left.
@@ -55,6 +57,9 @@ pub type App {
 
   claim every method except [go_on, see_customer_off] { @receipts == old @receipts }
 
+  // Only a customer who's leaving, or advice, changes the savings.
+  claim every method except [ask_for_hint, go_on, see_customer_off] { @career == old @career }
+
   // Only a turn or advice keeps a customer waiting.
   claim every method except [turn, ask_for_hint, go_on, see_customer_off] {
     @job.waited == old @job.waited and @job.patience == old @job.patience
@@ -72,13 +77,14 @@ pub type App {
     wastes_nothing(@job.stand.wheel, turn, @job.customer.order)
   }
 
-pub fn App.new(day: Day) -> App {
-  claim result.receipts.is_empty() and result.job.waited == 0
+pub fn App.new(day: Day, career: Career? = none) -> App {
+  claim result.receipts.is_empty() and result.job.waited == 0 and result.career == career
 
-  App.at_next_arrival(day, [])
+  App.at_next_arrival(day, career, [])
 }
 
-fn App.at_next_arrival(day: Day, take receipts: List<Receipt>) -> App {
+fn App.at_next_arrival(day: Day, career: Career?, take receipts: List<Receipt>) -> App {
+  claim result.career == career
   claim result.receipts == old receipts
     and result.job.customer == customers.all[result.receipts.size]
 
@@ -87,10 +93,12 @@ fn App.at_next_arrival(day: Day, take receipts: List<Receipt>) -> App {
 
   var rng = random.stream(day, receipts.size)
   job = Job.new(customers.all[receipts.size], :roadside, edit rng)
-  App { day, receipts, previous_wheel: job.stand.wheel, job }
+  App { day, career, receipts, previous_wheel: job.stand.wheel, job }
 }
 
 pub fn App.takings(self) -> Cents { @receipts.sum(receipt => receipt.pay + receipt.tip) }
+
+spec fn savings_in(career: Career?) -> Int { career?.savings else 0 }
 
 pub fn App.has_work_to_lose(self) -> Bool {
   match @scene {
@@ -114,6 +122,14 @@ pub fn App.go_on(edit self) {
     @receipts == old @receipts
   }
 
+  // In a career, just that pay and tip go into the savings, which last from day to day.
+  claim (@career is none) == (old @career is none)
+  claim if @career is some(career) and old @scene == :ride(leg_count) {
+    career.savings == savings_in(old @career) + (old @job).receipt().pay + (old @job).receipt().tip
+  } else {
+    savings_in(@career) == savings_in(old @career)
+  }
+
   // Every turn takes time, so the next wheel comes untouched, and can be trued.
   claim if @scene is :arrival { @job.waited == 0 }
 
@@ -123,7 +139,7 @@ pub fn App.go_on(edit self) {
     :stand => @dialog = :confirm_ride
     :ride(legs) if legs < leg_count => @scene = :ride(leg_count)
     :ride(_) => @see_customer_off()
-    :closing => self = App.new(@day % last_day + 1)
+    :closing => self = App.new(@day % last_day + 1, @career)
   }
 }
 
@@ -141,11 +157,13 @@ pub fn App.ride_on(edit self) {
 fn App.see_customer_off(edit self) {
   require @scene is not :closing
 
-  @receipts.push(@job.receipt())
+  receipt = @job.receipt()
+  if edit @career is some(career) { career.earn(receipt.pay + receipt.tip) }
+  @receipts.push(receipt)
   if @receipts.size == customers.all.size {
     @scene = :closing
   } else {
-    self = App.at_next_arrival(@day, @receipts)
+    self = App.at_next_arrival(@day, @career, @receipts)
   }
 }
 
@@ -195,6 +213,15 @@ pub fn App.ask_for_hint(edit self) {
     @job.waited == old @job.waited + if @notice is some(:hint(_)) { 5 } else { 0 }
   }
 
+  // Just when it costs patience, it costs $1.00 of any savings, or all of them if that's less.
+  claim (@career is none) == (old @career is none)
+  claim savings_in(@career)
+    == if @job.waited > old @job.waited {
+      max(savings_in(old @career) - 100, 0)
+    } else {
+      savings_in(old @career)
+    }
+
   // A wheel that's within five turns of ready always gets a turn.
   claim if is_nearly_ready(@job.stand.wheel, @job.customer.order)
       and not @job.stand.wheel.has_lost_a_spoke() {
@@ -210,6 +237,7 @@ pub fn App.ask_for_hint(edit self) {
     return
   }
 
+  if edit @career is some(career) { career.pay_for_advice() }
   @selected = turn.spoke
   @notice = :hint(turn)
 }

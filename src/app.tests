@@ -4,7 +4,9 @@ test "every wheel of every day arrives, and needs work" {
   first_receipt = App.new(1).job.receipt()
   for served in 0..customers.all.size {
     receipts = List.filled(served, first_receipt)
-    for day in 1..=last_day { expect not App.at_next_arrival(day, receipts).job.is_ready() }
+    for day in 1..=last_day {
+      expect not App.at_next_arrival(day, none, receipts).job.is_ready()
+    }
   }
 }
 
@@ -13,7 +15,7 @@ test "every wheel of every day has advice as it arrives" {
   set_time_limit(120s)
   receipts = List.filled(each(0..customers.all.size), App.new(1).job.receipt())
   for day in 1..=last_day {
-    var job = App.at_next_arrival(day, receipts).job
+    var job = App.at_next_arrival(day, none, receipts).job
     expect job.ask_for_hint() is not none
   }
 }

@@ -9,7 +9,7 @@ pub const faint = Style { dim: true }
 pub const strong = Style { bold: true }
 pub const accent = Style { color: :cyan, bold: true }
 
-fn hundredths(count: Int) -> Text { "{count / 100}.{(count % 100).zero_pad(2)}" }
+fn hundredths(count: Int) -> Text { "{(count / 100).with_commas()}.{(count % 100).zero_pad(2)}" }
 
 pub fn money(amount: Cents) -> Text { "${hundredths(amount)}" }
 
@@ -26,5 +26,5 @@ pub fn fault_style(microns: Int, tolerance: Int) -> Style {
   }
 }
 
-expect money(0) == "$0.00" and money(1205) == "$12.05"
+expect money(0) == "$0.00" and money(1205) == "$12.05" and money(120_000) == "$1,200.00"
 expect millimeters(400) == "0.40" and millimeters(-401) == "0.41" and millimeters(2500) == "2.50"

@@ -1,6 +1,7 @@
 // Plays the game by its keys, with no terminal, for the tests of several modules.
 import extra/term_ui as ui
 import ./app { App }
+import ./career { Career }
 import ./view
 
 pub const enter = "\r"
@@ -37,6 +38,23 @@ pub fn Player.true_the_wheel(edit self) {
 
 // Rides the wheel whether or not it's ready, and returns the screen at the end of the ride.
 pub fn Player.ride(edit self) -> Text { @press("{enter}y{enter}") }
+
+// Goes from a customer's arrival to the next screen after their ride, earning the fee and the tip.
+pub fn Player.serve_perfectly(edit self) {
+  _ = @press(enter)
+  @true_the_wheel()
+  _ = @press(enter.repeat(3))
+}
+
+// Returns the closing screen.
+pub fn Player.play_perfect_day(edit self) -> Text {
+  for _ in 0..6 { @serve_perfectly() }
+  @press("")
+}
+
+pub fn in_a_career(day: app.Day = 1) -> Player {
+  Player { app: App.new(day, Career.new()), session: ui.Session.new((80, 24)) }
+}
 
 pub fn at_the_stand() -> Player {
   var player = Player.new()

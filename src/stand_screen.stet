@@ -2,6 +2,7 @@
 import extra/term_ui as ui
 import extra/tui { Run }
 import ./app { App, Notice }
+import ./career { Career, advice_price }
 import ./job { Job }
 import ./look
 import ./rim { Position }
@@ -23,6 +24,11 @@ pub fn show(edit app: App) {
   // The warning takes the rule's row, so that it neither hides a notice nor is hidden by one.
   if snap_warning(app.job.stand.wheel, app.selected) is some(warning) {
     ui.text(warning, style: look.bad)
+  } else if app.career is some(career) and career.savings < advice_price {
+    ui.label(
+      "Advice costs {look.money(advice_price)}, or all you have if that's less.",
+      style: look.faint,
+    )
   } else {
     ui.separator()
   }
@@ -36,10 +42,7 @@ pub fn show(edit app: App) {
     },
   ])
 
-  ui.text(
-    "↑↓ spoke  ← loosen  → tighten  u undo  a advice  Enter ride  ? help  q quit",
-    style: look.faint,
-  )
+  ui.text(key_line(app.career), style: look.faint)
 
   if ui.is_pressed(:up) or is_typed("k") { app.move_by(-1) }
   if ui.is_pressed(:down) or is_typed("j") { app.move_by(1) }
@@ -47,6 +50,16 @@ pub fn show(edit app: App) {
   if ui.is_pressed(:left) or is_typed("h-") { app.turn(:loosen) }
   if ui.is_pressed(:backspace) or is_typed("u") { app.undo() }
   if is_typed("a") { app.ask_for_hint() }
+}
+
+// With a price, this fills all 80 columns.
+fn key_line(career: Career?) -> Text {
+  work = match career {
+    some(payer) => "← loosen → tighten  u undo  a advice {look.money(payer.advice_cost())}"
+    none => "← loosen  → tighten  u undo  a advice"
+  }
+
+  "↑↓ spoke  {work}  Enter ride  ? help  q quit"
 }
 
 fn is_typed(keys: Str) -> Bool {

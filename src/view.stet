@@ -29,8 +29,14 @@ fn title_line(app: App) {
     "Customer {app.receipts.size + 1} of {customers.all.size}"
   }
 
+  money = if app.career is some(career) {
+    "Savings {look.money(career.savings)}"
+  } else {
+    "Takings {look.money(app.takings())}"
+  }
+
   ui.row(gap: 1, () => {
     ui.label("TRUE THE WHEEL", style: look.accent, width: :fill)
-    ui.label("Day {app.day} · {progress} · Takings {look.money(app.takings())}", style: look.faint)
+    ui.label("Day {app.day} · {progress} · {money}", style: look.faint)
   })
 }
