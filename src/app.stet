@@ -1,9 +1,10 @@
 // The state of the game, and what the player can do to it. This module doesn't draw anything.
 import random
 import ./career { Career }
-import ./customers
+import ./customers { Customer }
 import ./job { Job, Receipt }
 import ./order { Cents }
+import ./premises { Premises }
 import ./ride { leg_count }
 import ./rim { Position, spoke_count }
 import ./shortcut { is_nearly_ready, wastes_nothing }
@@ -45,11 +46,12 @@ pub type App {
   pub readonly notice: Notice? = none,
 }
   // The customer at the stand is the first who hasn't paid, and it closes once they all have. So
-  // nobody pays twice, and nobody is skipped.
+  // nobody pays twice, and nobody is skipped. They have the terms of today's premises.
   claim if @scene is :closing {
     @receipts.size == customers.all.size
   } else {
-    @receipts.size < customers.all.size and @job.customer == customers.all[@receipts.size]
+    @receipts.size < customers.all.size
+      and @job.customer == premises_in(@career).welcome(customers.all[@receipts.size])
   }
 
   // Only a turn, an undo or the next customer changes what's on the stand.
@@ -57,8 +59,8 @@ pub type App {
 
   claim every method except [go_on, see_customer_off] { @receipts == old @receipts }
 
-  // Only a customer who's leaving, or advice, changes the savings.
-  claim every method except [ask_for_hint, go_on, see_customer_off] { @career == old @career }
+  // Only a customer who's leaving, advice, a purchase or a new day changes a career.
+  claim every method except [ask_for_hint, buy, go_on, see_customer_off] { @career == old @career }
 
   // Only a turn or advice keeps a customer waiting.
   claim every method except [turn, ask_for_hint, go_on, see_customer_off] {
@@ -86,14 +88,21 @@ pub fn App.new(day: Day, career: Career? = none) -> App {
 fn App.at_next_arrival(day: Day, career: Career?, take receipts: List<Receipt>) -> App {
   claim result.career == career
   claim result.receipts == old receipts
-    and result.job.customer == customers.all[result.receipts.size]
+    and result.job.customer == premises_in(career).welcome(customers.all[result.receipts.size])
 
   // Every turn takes time, so the wheel is as `Job.new` made it, and can be trued.
   claim result.job.waited == 0
 
   var rng = random.stream(day, receipts.size)
-  job = Job.new(customers.all[receipts.size], :roadside, edit rng)
+  job = Job.new(customers.all[receipts.size], premises_in(career), edit rng)
   App { day, career, receipts, previous_wheel: job.stand.wheel, job }
+}
+
+fn premises_in(career: Career?) -> Premises { career?.premises else :roadside }
+
+// Today's customers, with the terms of today's premises.
+pub fn App.customers(self) -> List<Customer> {
+  customers.all.map(customer => premises_in(@career).welcome(customer))
 }
 
 pub fn App.takings(self) -> Cents { @receipts.sum(receipt => receipt.pay + receipt.tip) }
@@ -130,6 +139,17 @@ pub fn App.go_on(edit self) {
     savings_in(@career) == savings_in(old @career)
   }
 
+  // What I've bought sets the terms from the next morning, and each morning counts as a day.
+  claim if @career is some(career) and (old @career) is some(before) {
+    career.owned == before.owned
+      and career.won_after == before.won_after
+      and if old @scene == :closing {
+        career.premises == before.owned and career.days == before.days + 1
+      } else {
+        career.premises == before.premises and career.days == before.days
+      }
+  }
+
   // Every turn takes time, so the next wheel comes untouched, and can be trued.
   claim if @scene is :arrival { @job.waited == 0 }
 
@@ -139,8 +159,37 @@ pub fn App.go_on(edit self) {
     :stand => @dialog = :confirm_ride
     :ride(legs) if legs < leg_count => @scene = :ride(leg_count)
     :ride(_) => @see_customer_off()
-    :closing => self = App.new(@day % last_day + 1, @career)
+    :closing => {
+      if edit @career is some(career) { career.start_next_day() }
+      self = App.new(@day % last_day + 1, @career)
+    }
   }
+}
+
+pub fn App.buy(edit self) {
+  // Today's terms don't change.
+  claim (@career is none) == (old @career is none)
+  claim if @career is some(career) and (old @career) is some(before) {
+    career.premises == before.premises and career.days == before.days
+  }
+
+  // It takes just the price of the next premises, at closing, and once an evening at most.
+  claim if @career is some(career) and (old @career) is some(before) {
+    if @scene is :closing
+        and before.owned == before.premises
+        and before.owned.next() is some(next)
+        and before.savings >= next.price {
+      career.owned == next
+        and career.savings == before.savings - next.price
+        and career.won_after == if next is :own_shop { before.days } else { none }
+    } else {
+      career.owned == before.owned
+        and career.savings == before.savings
+        and career.won_after == before.won_after
+    }
+  }
+
+  if @scene is :closing and edit @career is some(career) { career.buy() }
 }
 
 pub fn App.start_ride(edit self) {

@@ -1,3 +1,14 @@
+fn career_at(premises: Premises) -> Career {
+  var career = Career.new()
+  career.earn(200_000)
+  while career.premises != premises {
+    career.buy()
+    career.start_next_day()
+  }
+
+  career
+}
+
 // The proof that a wheel can be trued doesn't say that one ever arrives, so this tries them all.
 test "every wheel of every day arrives, and needs work" {
   set_time_limit(120s)
@@ -11,11 +22,14 @@ test "every wheel of every day arrives, and needs work" {
 }
 
 // A wheel with all its spokes can be undone as far as this, so some number of undos always helps.
-test "every wheel of every day has advice as it arrives" {
+test "every wheel of every day has advice as it arrives, at all premises" {
   set_time_limit(120s)
+
+  // The shop's terms are the workshop's.
+  career = each(none, some(career_at(:market_stall)), some(career_at(:workshop)))
   receipts = List.filled(each(0..customers.all.size), App.new(1).job.receipt())
   for day in 1..=last_day {
-    var job = App.at_next_arrival(day, none, receipts).job
+    var job = App.at_next_arrival(day, career, receipts).job
     expect job.ask_for_hint() is not none
   }
 }

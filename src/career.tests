@@ -1,4 +1,5 @@
 // These tests play a career by its keys.
+import ./app { App }
 import ./player { Player, enter, in_a_career }
 
 test "pay and tip go into the savings as the customer leaves" {
@@ -58,4 +59,101 @@ test "without a career, there are no savings and advice has no price" {
   screen = player.press(enter)
   expect screen.contains("a advice  Enter") and not screen.contains("Savings")
   expect not screen.contains("$1.00")
+}
+
+// Plays perfect days, and presses b each evening. It ends at the next day's first arrival.
+fn after_days(count: Size, first_day: Int = 1) -> Player {
+  var player = in_a_career(first_day)
+  for _ in 0..count {
+    _ = player.play_perfect_day()
+    _ = player.press("b{enter}")
+  }
+
+  player
+}
+
+test "b buys nothing with too little, and then buys the market stall" {
+  set_time_limit(120s)
+  var player = in_a_career()
+  offered = player.play_perfect_day()
+  expect offered.contains("For sale: the market stall, at $200.00.") and offered.contains("b buy")
+  expect not offered.contains("You need")
+  refused = player.press("b")
+  expect refused.contains("You need $50.00 more.") and refused.contains("Savings $150.00")
+
+  expect player.press(enter).contains("At     the roadside")
+  expect not player.play_perfect_day().contains("You need")
+  bought = player.press("b")
+  expect bought.contains("You've bought the market stall") and bought.contains("Savings $100.00")
+  expect bought.contains("You took $150.00 of a possible $150.00.")
+  expect player.press("b") == bought
+}
+
+test "the market stall's terms start the next morning" {
+  set_time_limit(120s)
+  var player = after_days(2)
+  arrival = player.press("")
+  for part in ["Day 3", "Nell", "At     the market stall", "±0.37 mm", "$16.00"] {
+    expect arrival.contains(part)
+  }
+
+  expect player.press(enter).contains("$16.00 fee, and $4.00 tip within 21 turns")
+  player.make("12 -4, 11 +1, 13 +1")
+  expect player.press("").contains("0.39!") and not player.app.job.is_ready()
+  player.make("11 +1")
+  screen = player.press("")
+  expect screen.contains("Ready to ride.") and screen.contains("within 14 turns")
+  expect player.press(enter.repeat(3)).contains("Savings $120.00")
+
+  for tolerance in ["0.30", "0.30", "0.26", "0.22", "0.15"] {
+    expect player.press("").contains("±{tolerance} mm")
+    player.serve_perfectly()
+  }
+
+  expect player.press("").contains("You took $300.00 of a possible $300.00.")
+}
+
+test "seven perfect days win, whatever their numbers, and play goes on" {
+  set_time_limit(120s)
+  var player = in_a_career(each(1, 9996))
+  for day, dollars in ["150", "100", "400", "100", "550", "1,000", "250", "700"] {
+    _ = player.play_perfect_day()
+    screen = player.press("b")
+    expect screen.contains("Savings ${dollars}.00")
+    expect screen.contains("Your name went over the door after 7 days.") == (day >= 6)
+    expect screen.contains("For sale") == [0, 2, 4, 5].has(day)
+    expect screen.contains("b buy") == screen.contains("For sale") and not screen.contains("…")
+    _ = player.press(enter)
+  }
+
+  expect player.press("").contains("At     your own shop")
+}
+
+test "at the workshop, Ines wants half the tolerance for triple the fee" {
+  set_time_limit(120s)
+  var player = after_days(4)
+  for _ in 0..5 { player.serve_perfectly() }
+  screen = player.press("")
+  for part in ["Day 5", "Ines", "At     the workshop", "±0.10 mm", "$120.00"] {
+    expect screen.contains(part)
+  }
+}
+
+test "b buys only at closing, and once an evening, however much is saved" {
+  var career = Career.new()
+  career.earn(each(20_000, 500_000))
+  var player = Player { ..in_a_career(), app: App.new(1, career) }
+  _ = player.press("b{enter}b{enter}yb{enter}b{enter}")
+  expect player.app.career == career
+
+  _ = player.press("{enter}{enter}y{enter}{enter}".repeat(5) + "bbb")
+  expect player.app.career?.owned == :market_stall
+  expect player.app.career?.savings == career.savings - 20_000
+}
+
+test "without a career, no premises are named or offered" {
+  var player = Player.new()
+  expect not player.press("").contains("roadside")
+  closing = player.play_perfect_day()
+  expect not closing.contains("For sale") and player.press("b") == closing
 }

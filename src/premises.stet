@@ -12,6 +12,15 @@ pub table Premises | title: Str | price: Cents | fee_times: Int | tolerance_quar
   own_shop     | "your own shop"    | 120_000 | 3 | 2 | 10
 }
 
+pub fn Premises.next(self) -> Premises? {
+  match self {
+    :roadside => :market_stall
+    :market_stall => :workshop
+    :workshop => :own_shop
+    :own_shop => none
+  }
+}
+
 // Tolerances are rounded down to this many microns, which is the smallest step on the screen.
 const tolerance_step = 10
 

@@ -2,12 +2,13 @@
 import extra/term_ui as ui
 import extra/tui { Run }
 import ./app { App, LegsRidden }
-import ./customers
+import ./career { Career }
 import ./inspection { inspect }
 import ./job { Job, Receipt }
 import ./look { millimeters, money }
 import ./order { Order }
 import ./picture
+import ./premises { Premises }
 import ./ride { Leg, leg_count }
 import ./rim { Position, Shape, Tensions }
 import ./wheel { Wheel }
@@ -18,7 +19,7 @@ const leg_time = 1s
 const columns_for_picture = 80
 const rows_for_picture = 17
 
-pub fn show_arrival(job: Job) {
+pub fn show_arrival(job: Job, career: Career?) {
   order = job.customer.order
   wheel = job.stand.wheel
   rusted = wheel.spokes.count(spoke => spoke.condition is :rusted)
@@ -26,6 +27,7 @@ pub fn show_arrival(job: Job) {
     ui.label(job.customer.name, style: look.strong)
     ui.text("“{job.customer.story}”")
     ui.column(() => {
+      if career?.premises is some(premises) { fact("At", premises.title) }
       fact("Load", "{order.route.load} kg")
       fact("Road", order.route.terrain.map(terrain => terrain.title.lower_ascii()).join(", "))
       fact("Wants", "true within ±{millimeters(order.tolerance)} mm")
@@ -133,14 +135,18 @@ table parting_words(percent_paid: Int) -> Str {
   else    => "I'll walk, thanks."
 }
 
-pub fn show_closing(app: App) {
-  possible = customers.all.sum(customer => customer.order.fee + customer.order.tip())
+pub fn show_closing(edit app: App) {
+  customers = app.customers()
+  possible = customers.sum(customer => customer.order.fee + customer.order.tip())
   ui.column(height: :fill, gap: 1, padding: (0, 1), () => {
-    ui.text("The sun goes down, and you fold up the stand.")
+    is_indoors = app.career?.premises is some(:workshop | :own_shop)
+    ui.text(
+      "The sun goes down, and you {if is_indoors { "lock up" } else { "fold up the stand" }}."
+    )
     ui.column(() => {
       ui.label(ledger_line("Customer", ["Worst mm", "Paid", "Tip"]), style: look.strong)
       for index, receipt in app.receipts {
-        customer = customers.all[index]
+        customer = customers[index]
         worst = receipt.ride.worst_runout
         line =
           ledger_line(customer.name, [millimeters(worst), money(receipt.pay), money(receipt.tip)])
@@ -150,9 +156,36 @@ pub fn show_closing(app: App) {
 
     ui.text("You took {money(app.takings())} of a possible {money(possible)}.", style: look.accent)
     ui.text(reputation(app.takings() * 100 / possible))
+    if app.career is some(career) { prospects(career) }
   })
 
-  ui.label("Enter open again tomorrow  q quit", style: look.faint)
+  buy_key = if app.career?.offer() is none { "" } else { "b buy  " }
+  ui.label("{buy_key}Enter open again tomorrow  q quit", style: look.faint)
+  if ui.is_pressed(:char('b')) { app.buy() }
+}
+
+fn prospects(career: Career) {
+  if career.won_after is some(days) {
+    ui.text("Your name went over the door after {days.with_noun("day", "days")}.", style: look.good)
+  } else if career.offer() is some(offer) {
+    ui.column(() => {
+      ui.text("For sale: {offer.title}, at {money(offer.price)}.", style: look.strong)
+      ui.text(pitch(offer))
+    })
+
+    if career.fell_short and career.savings < offer.price {
+      ui.text("You need {money(offer.price - career.savings)} more.", style: look.poor)
+    }
+  } else {
+    ui.text("You've bought {career.owned.title}, and open there tomorrow.", style: look.good)
+  }
+}
+
+table pitch(premises: Premises) -> Str {
+  :roadside     => "The passing trade."
+  :market_stall => "Double the fees, for three quarters of the tolerance and 5 turns less patience."
+  :workshop     => "Triple the roadside's fees, for half its tolerance and 10 turns less patience."
+  :own_shop     => "The same terms as the workshop, with your name over the door."
 }
 
 fn ledger_line(name: Str, figures: [Text]) -> Text {

@@ -10,10 +10,10 @@ import ./stand_screen
 pub fn show(edit app: App) {
   title_line(app)
   match app.scene {
-    :arrival => roadside_screens.show_arrival(app.job)
+    :arrival => roadside_screens.show_arrival(app.job, app.career)
     :stand => stand_screen.show(edit app)
     :ride(legs_ridden) => roadside_screens.show_ride(edit app, legs_ridden)
-    :closing => roadside_screens.show_closing(app)
+    :closing => roadside_screens.show_closing(edit app)
   }
 
   if ui.is_pressed(:enter) { app.go_on() }
