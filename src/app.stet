@@ -1,8 +1,10 @@
 // The state of the game, and what the player can do to it. This module doesn't draw anything.
+part snapshot
+
 import random
 import ./career { Career }
 import ./customers { Customer }
-import ./job { Job, Receipt }
+import ./job { Job, Payment }
 import ./order { Cents }
 import ./premises { Premises }
 import ./ride { leg_count }
@@ -37,7 +39,7 @@ pub type App {
   pub readonly scene: Scene = :arrival,
   pub dialog: Dialog? = none,
   // One for each customer who has left.
-  pub readonly receipts: List<Receipt> = [],
+  pub readonly receipts: List<Payment> = [],
   pub readonly job: Job,
   pub readonly selected: Position = 0,
   // The wheel before the last turn or undo, so that the table can show what changed.
@@ -85,7 +87,7 @@ pub fn App.new(day: Day, career: Career? = none) -> App {
   App.at_next_arrival(day, career, [])
 }
 
-fn App.at_next_arrival(day: Day, career: Career?, take receipts: List<Receipt>) -> App {
+fn App.at_next_arrival(day: Day, career: Career?, take receipts: List<Payment>) -> App {
   claim result.career == career
   claim result.receipts == old receipts
     and result.job.customer == premises_in(career).welcome(customers.all[result.receipts.size])
@@ -93,9 +95,13 @@ fn App.at_next_arrival(day: Day, career: Career?, take receipts: List<Receipt>) 
   // Every turn takes time, so the wheel is as `Job.new` made it, and can be trued.
   claim result.job.waited == 0
 
-  var rng = random.stream(day, receipts.size)
-  job = Job.new(customers.all[receipts.size], premises_in(career), edit rng)
+  job = job_for(day, career, receipts.size)
   App { day, career, receipts, previous_wheel: job.stand.wheel, job }
+}
+
+fn job_for(day: Day, career: Career?, served: Size) -> Job {
+  var rng = random.stream(day, served)
+  Job.new(customers.all[served], premises_in(career), edit rng)
 }
 
 fn premises_in(career: Career?) -> Premises { career?.premises else :roadside }
@@ -124,7 +130,7 @@ pub fn App.go_on(edit self) {
 
   // Each customer pays once, as they leave, and for that wheel. A new day starts with nothing.
   claim if old @scene == :ride(leg_count) {
-    @receipts == old @receipts + [(old @job).receipt()]
+    @receipts == old @receipts + [(old @job).receipt().payment()]
   } else if old @scene == :closing {
     @receipts.is_empty()
   } else {
@@ -206,9 +212,9 @@ pub fn App.ride_on(edit self) {
 fn App.see_customer_off(edit self) {
   require @scene is not :closing
 
-  receipt = @job.receipt()
-  if edit @career is some(career) { career.earn(receipt.pay + receipt.tip) }
-  @receipts.push(receipt)
+  payment = @job.receipt().payment()
+  if edit @career is some(career) { career.earn(payment.pay + payment.tip) }
+  @receipts.push(payment)
   if @receipts.size == customers.all.size {
     @scene = :closing
   } else {

@@ -1,18 +1,9 @@
-fn career_at(premises: Premises) -> Career {
-  var career = Career.new()
-  career.earn(200_000)
-  while career.premises != premises {
-    career.buy()
-    career.start_next_day()
-  }
-
-  career
-}
+import ./fixtures { career_at }
 
 // The proof that a wheel can be trued doesn't say that one ever arrives, so this tries them all.
 test "every wheel of every day arrives, and needs work" {
   set_time_limit(120s)
-  first_receipt = App.new(1).job.receipt()
+  first_receipt = App.new(1).job.receipt().payment()
   for served in 0..customers.all.size {
     receipts = List.filled(served, first_receipt)
     for day in 1..=last_day {
@@ -27,7 +18,7 @@ test "every wheel of every day has advice as it arrives, at all premises" {
 
   // The shop's terms are the workshop's.
   career = each(none, some(career_at(:market_stall)), some(career_at(:workshop)))
-  receipts = List.filled(each(0..customers.all.size), App.new(1).job.receipt())
+  receipts = List.filled(each(0..customers.all.size), App.new(1).job.receipt().payment())
   for day in 1..=last_day {
     var job = App.at_next_arrival(day, career, receipts).job
     expect job.ask_for_hint() is not none

@@ -1,4 +1,5 @@
 // What carries over from day to day in a career.
+import bytes { Bytes }
 import ./order { Cents }
 import ./premises { Premises }
 
@@ -19,11 +20,14 @@ pub type Career {
   claim @savings >= 0 and @days >= 1
   claim @owned == @premises or @premises.next() == @owned
   claim (@won_after is not none) == (@owned is :own_shop)
+  claim if @won_after is some(days) { 1 <= days <= @days }
 
   // There's no moving back, and a win stands as it was.
   claim every method {
     Int(@owned) >= Int(old @owned) and (old @won_after is none or @won_after == old @won_after)
   }
+
+pub Career is Bytes
 
 pub fn Career.new() -> Career { Career {} }
 

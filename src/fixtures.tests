@@ -1,5 +1,7 @@
 // Values that several modules' tests start from.
+import ./career { Career }
 import ./order { Order }
+import ./premises { Premises }
 import ./ride { Route }
 import ./rim { Offset, Position, spoke_count }
 import ./wheel { Spoke, Turn, Wheel }
@@ -18,4 +20,16 @@ pub const sample_order = Order {
   fee: 1000,
   tolerance: 400,
   route: Route { load: 80, terrain: [:lane, :cobbles, :pothole, :lane, :lane] },
+}
+
+// It had $2,000.00 before it bought anything.
+pub fn career_at(premises: Premises) -> Career {
+  var career = Career.new()
+  career.earn(200_000)
+  while career.premises != premises {
+    career.buy()
+    career.start_next_day()
+  }
+
+  career
 }

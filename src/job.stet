@@ -61,6 +61,19 @@ pub fn Job.turn(edit self, turn: Turn) {
   @waited += 1
 }
 
+// Makes a saved job's turns again, and takes up its wait. Returns false if they can't be right.
+pub fn Job.catch_up(edit self, turns: [Turn], waited: Size) -> Bool {
+  claim if result { @waited == waited }
+
+  for turn in turns {
+    @turn(turn) catch _ { return false }
+  }
+
+  if waited < @waited { return false }
+  @waited = waited
+  true
+}
+
 // Undoing takes no time, but doesn't give any back.
 pub fn Job.undo(edit self) -> Turn? {
   claim @waited == old @waited
@@ -158,6 +171,15 @@ pub fn Job.tip_on_offer(self) -> Cents {
 }
 
 pub data Receipt { ride: Ride, pay: Cents, tip: Cents }
+
+// What the ledger keeps of a receipt.
+pub data Payment { worst_runout: Int, pay: Cents, tip: Cents }
+
+pub fn Receipt.payment(self) -> Payment {
+  claim result.pay == @pay and result.tip == @tip
+
+  Payment { worst_runout: @ride.worst_runout, pay: @pay, tip: @tip }
+}
 
 spec fn is_straight(shape: Shape, tolerance: Int) -> Bool {
   every offset in shape {

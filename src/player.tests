@@ -1,6 +1,7 @@
 // Plays the game by its keys, with no terminal, for the tests of several modules.
+import bytes
 import extra/term_ui as ui
-import ./app { App }
+import ./app { App, Snapshot }
 import ./career { Career }
 import ./view
 
@@ -50,6 +51,16 @@ pub fn Player.serve_perfectly(edit self) {
 pub fn Player.play_perfect_day(edit self) -> Text {
   for _ in 0..6 { @serve_perfectly() }
   @press("")
+}
+
+// Returns the game that would start from what this one has saved.
+pub fn Player.come_back(self) -> Player {
+  saved = bytes.encode(@app.snapshot() else panic("it isn't a career"))
+  snapshot = bytes.try_decode<Snapshot>(saved) else panic("it can't be read")
+  Player {
+    app: App.resume(snapshot) else panic("it was refused"),
+    session: ui.Session.new((80, 24)),
+  }
 }
 
 pub fn in_a_career(day: app.Day = 1) -> Player {

@@ -147,7 +147,7 @@ pub fn show_closing(edit app: App) {
       ui.label(ledger_line("Customer", ["Worst mm", "Paid", "Tip"]), style: look.strong)
       for index, receipt in app.receipts {
         customer = customers[index]
-        worst = receipt.ride.worst_runout
+        worst = receipt.worst_runout
         line =
           ledger_line(customer.name, [millimeters(worst), money(receipt.pay), money(receipt.tip)])
         ui.label(line, style: look.fault_style(worst, customer.order.tolerance))

@@ -10,6 +10,8 @@ pub type Stand {
   pub readonly turns: [Int; spoke_count] = [0; spoke_count],
   // The turns since the last snap, oldest first.
   pub readonly history: List<Step> = [],
+  // The turns before those, which can't be undone.
+  final_turns: List<Turn> = [],
 }
   // No undo leads to another rim, or to other rusted or snapped spokes.
   claim every step in @history {
@@ -36,6 +38,9 @@ pub fn Stand.new(wheel: Wheel) -> Stand { Stand { wheel } }
 // Returns a copy with nothing to undo, which is quick to make however long the history is.
 pub fn Stand.without_history(self) -> Stand { Stand { wheel: @wheel, turns: @turns } }
 
+// Making these on the wheel as it arrived gives this same stand.
+pub fn Stand.turns_made(self) -> List<Turn> { @final_turns + @history.map(step => step.turn) }
+
 pub fn Stand.turn(edit self, turn: Turn) {
   claim fails == ((old @wheel).refusal(turn) is not none)
   claim if fails { identical(self, old self) } else { @wheel == (old @wheel).turned(turn) }
@@ -46,6 +51,8 @@ pub fn Stand.turn(edit self, turn: Turn) {
   @wheel = before.turned(turn)
   @turns[turn.spoke] += turn.direction.sign
   if @wheel.has_snapped_since(before) {
+    @final_turns.append(@history.map(step => step.turn))
+    @final_turns.push(turn)
     @history.clear()
   } else {
     @history.push(Step { turn, before })

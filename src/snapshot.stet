@@ -1,0 +1,98 @@
+// What's saved of a career, and how a game is made from that again.
+//
+// A snapshot has no wheel. The day brings the same one again, and the turns are made on it anew, so
+// no file can put a wheel on the stand that play couldn't have.
+part of app
+
+import bytes { Bytes }
+import ./wheel { Spoke, turn_gain }
+
+pub data Snapshot {
+  day: Day,
+  career: Career,
+  scene: Scene,
+  receipts: List<Payment>,
+  // The turns that haven't been undone, oldest first.
+  turns: List<Turn>,
+  waited: Size,
+  selected: Position,
+  previous_spokes: [Spoke; spoke_count],
+  notice: Notice?,
+}
+
+pub Snapshot is Bytes { is_saved = true }
+
+// No play gets a count this high, and no play takes one from here to an overflow.
+const max_count = 1 << 48
+
+// There's none without a career.
+pub fn App.snapshot(self) -> Snapshot? {
+  Snapshot {
+    day: @day,
+    career: try @career,
+    // A ride that has begun resumes at its settlement.
+    scene: if @scene is :ride(_) { :ride(leg_count) } else { @scene },
+    receipts: @receipts,
+    turns: @job.stand.turns_made(),
+    waited: @job.waited,
+    selected: @selected,
+    previous_spokes: @previous_wheel.spokes,
+    notice: @notice,
+  }
+}
+
+// Returns none for a snapshot that the game couldn't safely go on from.
+pub fn App.resume(saved: Snapshot) -> App? {
+  // Coming back pays nobody again, gives no time back, and moves no money.
+  claim if result is some(app) {
+    app.day == saved.day
+      and app.career == saved.career
+      and app.scene == saved.scene
+      and app.receipts == saved.receipts
+      and app.job.waited == saved.waited
+  }
+
+  if not saved.has_sound_counts() { return none }
+
+  // At closing, the last customer's wheel is still on the stand.
+  var job = job_for(saved.day, saved.career, min(saved.receipts.size, customers.all.size - 1))
+  if not job.catch_up(saved.turns, saved.waited) { return none }
+
+  wheel = job.stand.wheel
+  for at, previous in saved.previous_spokes {
+    stretch = wheel.spokes[at].stretch
+    if not (stretch - turn_gain <= previous.stretch <= stretch + turn_gain) { return none }
+  }
+
+  if saved.notice is some(:hint(turn)) {
+    var rehearsal = copy job
+    if turn.spoke != saved.selected or rehearsal.ask_for_hint() != turn { return none }
+  }
+
+  App {
+    day: saved.day,
+    career: saved.career,
+    scene: saved.scene,
+    receipts: saved.receipts,
+    job,
+    selected: saved.selected,
+    previous_wheel: Wheel { bare_rim: wheel.bare_rim, spokes: saved.previous_spokes },
+    notice: saved.notice,
+  }
+}
+
+fn Snapshot.has_sound_counts(self) -> Bool {
+  served = @receipts.size
+  if served > customers.all.size or (served == customers.all.size) != (@scene is :closing) {
+    return false
+  }
+
+  for index, payment in @receipts {
+    order = @career.premises.welcome(customers.all[index]).order
+    if payment.worst_runout < 0 or payment.pay > order.fee or payment.tip > order.tip() {
+      return false
+    }
+  }
+
+  [@career.savings, @career.days, @waited].all(count => count <= max_count)
+}
