@@ -1,0 +1,120 @@
+import system { FakeDisk }
+import tasks
+import ./career { Career }
+import ./wheel
+
+with Fs, Disk, FileInfo, FileControl = FakeDisk.new()
+
+fn snapshot_of(day: app.Day) -> Snapshot {
+  App.new(day, Career.new()).snapshot() else panic("it isn't a career")
+}
+
+fn day_in(path: Path) -> Int { open(path).1.day }
+
+test "a career opens as it was last saved, once its game has let go of it" {
+  var file = create("shop", snapshot_of(1))
+  expect open("shop") fails Problem.in_use
+  file.save(snapshot_of(2))
+  expect open("shop") fails Problem.in_use
+  _ = take file
+  expect day_in("shop") == 2 and Fs.files.keys() == ["shop"]
+}
+
+test "a new career never takes the place of a file" {
+  Fs.files["shop"] = copy "hello".bytes
+  expect create("shop", snapshot_of(1)) fails io.Error { reason: :exists, .. }
+  expect io.read_text("shop") == "hello" and Fs.files.size == 1
+}
+
+test "a file that's cut short anywhere, or has any byte changed, is refused" {
+  good = encode(snapshot_of(1))
+  expect decode(good) succeeds
+  for at in 0..good.size {
+    var changed = copy good
+    changed[at] ^= 1
+    expect decode(good[..at]) fails _
+    expect decode(changed) fails _
+  }
+}
+
+test "a file that's too large is neither read nor written" {
+  var large = snapshot_of(2), file = create("shop", snapshot_of(1))
+  large.turns = List.filled(300_000, wheel.Turn { spoke: 0, direction: :tighten })
+  expect file.save(large) fails io.Error { reason: :too_large, .. }
+  _ = take file
+  expect day_in("shop") == 1
+
+  Fs.files["shop"] = encode(large)
+  expect open("shop") fails Problem.not_a_career
+}
+
+test "whichever step of a save fails, the career stays whole and locked, and a later save works" {
+  var file = create("shop", snapshot_of(1))
+  Fs.failing_changes = [each(0..8)]
+  file.save(snapshot_of(2)) catch _ {}
+  Fs.failing_changes = []
+  expect [1, 2].has(decode(io.read("shop")).day)
+  expect open("shop") fails Problem.in_use
+
+  file.save(snapshot_of(3))
+  expect decode(io.read("shop")).day == 3 and Fs.files.keys() == ["shop"]
+}
+
+test "a power cut leaves the old career or the new, and the new if the save worked" {
+  var file = create("shop", snapshot_of(1)), is_saved = true
+  file.save(snapshot_of(1))
+  Disk.power_loss_after = each(0..10)
+  file.save(snapshot_of(2)) catch _ { is_saved = false }
+  _ = take file
+  Disk.restart(each(0..10))
+  expect day_in("shop") == 2 or (day_in("shop") == 1 and not is_saved)
+}
+
+test "a save puts back a file that was removed or replaced" {
+  var file = create("shop", snapshot_of(1))
+  if each(true, false) { io.remove("shop") } else { io.save("shop", encode(snapshot_of(5))) }
+  file.save(snapshot_of(2))
+  expect decode(io.read("shop")).day == 2
+  expect open("shop") fails Problem.in_use
+}
+
+test "a save leaves alone another game's career that has taken the name" {
+  var first = create("shop", snapshot_of(1))
+  io.remove("shop")
+  _second = create("shop", snapshot_of(5))
+  expect first.save(snapshot_of(2)) fails Problem.in_use
+  expect decode(io.read("shop")).day == 5
+}
+
+test "a career that can't be written opens for one game, and isn't saved" {
+  _ = create("shop", snapshot_of(1))
+  file_details.chmod("shop", 0o444)
+  var (file, _) = open("shop")
+  expect open("shop") fails Problem.in_use
+  expect file.save(snapshot_of(2)) fails io.Error { reason: :denied, .. }
+}
+
+test "a link leads to the same career, and stays a link" {
+  _ = create("shop", snapshot_of(1))
+  file_details.make_symlink("shop", "link")
+  var (file, _) = open("link")
+  file.save(snapshot_of(2))
+  expect decode(io.read("shop")).day == 2
+  expect open("shop") fails Problem.in_use
+}
+
+test "no other game gets in while one keeps saving" {
+  var file = create("shop", snapshot_of(1))
+  _ = simulate(
+    only: [],
+    () => tasks.all(
+      () => for day in 2..=4 { file.save(snapshot_of(day)) },
+      () => for _ in 0..20 {
+        expect open("shop") fails Problem.in_use
+        _ = tasks.yield_now()
+      },
+    ),
+  )
+
+  expect decode(io.read("shop")).day == 4
+}
