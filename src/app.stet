@@ -38,6 +38,8 @@ pub type App {
   pub readonly career: Career?,
   pub readonly scene: Scene = :arrival,
   pub dialog: Dialog? = none,
+  // Whether a career's last save failed.
+  pub is_unsaved: Bool = false,
   // One for each customer who has left.
   pub readonly receipts: List<Payment> = [],
   pub readonly job: Job,
@@ -116,6 +118,8 @@ pub fn App.takings(self) -> Cents { @receipts.sum(receipt => receipt.pay + recei
 spec fn savings_in(career: Career?) -> Int { career?.savings else 0 }
 
 pub fn App.has_work_to_lose(self) -> Bool {
+  if @career is not none { return @is_unsaved }
+
   match @scene {
     :arrival => not @receipts.is_empty()
     :stand | :ride(_) => true

@@ -11,6 +11,7 @@ import system { Disk, Overwrite }
 import ./app { App, Snapshot }
 
 pub table Problem | message: LogLine {
+  already_begun   | "it already exists, so DAY can't be given"
   in_use          | "another game is playing this career"
   empty           | "it's empty"
   not_a_career    | "it isn't a career"

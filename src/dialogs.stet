@@ -42,7 +42,9 @@ pub fn show(edit app: App, dialog: Dialog) {
 }
 
 fn help(edit app: App) {
-  ui.dialog("help", "How to true a wheel", width: :fixed(80), gap: 1, () => {
+  // This box covers the title line, which is where the other screens say so.
+  warning = if app.is_unsaved { " · Not saved" } else { "" }
+  ui.dialog("help", "How to true a wheel{warning}", width: :fixed(80), gap: 1, () => {
     for (topic, lesson) in lessons {
       ui.row(() => {
         ui.label(topic, style: look.strong, width: :fixed(11))
@@ -69,7 +71,8 @@ fn confirm_ride(edit app: App) {
 
 // Neither Enter nor q answers this, so that a key that's pressed twice can't lose the day.
 fn confirm_quit(edit app: App) {
-  ui.dialog("confirm quit", "Quit and lose today's work?", () => {
+  work = if app.career is none { "today's" } else { "unsaved" }
+  ui.dialog("confirm quit", "Quit and lose {work} work?", () => {
     ui.label("y quit  n go back", style: look.faint)
     if ui.is_pressed(:char('y')) { ui.quit() }
     if ui.is_pressed(:char('n')) or ui.is_pressed(:escape) { app.dialog = none }

@@ -5,6 +5,7 @@ import ./order { Cents }
 pub const good = Style { color: :green }
 pub const poor = Style { color: :yellow }
 pub const bad = Style { color: :red }
+pub const alarm = Style { color: :red, reverse: true }
 pub const faint = Style { dim: true }
 pub const strong = Style { bold: true }
 pub const accent = Style { color: :cyan, bold: true }

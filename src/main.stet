@@ -5,24 +5,31 @@ import screen_io { ScreenIo }
 import terminal
 import extra/term_ui as ui
 import ./app { App, Day, last_day }
+import ./career { Career }
+import ./career_file { CareerFile, Problem }
 import ./view
 
 // True bent bicycle wheels at a roadside stand, a quarter turn at a time.
 data Options {
-  day: Day?,  // play this day's wheels, instead of a day picked at random
+  day: Day?,          // play this day's wheels, instead of a day picked at random
+  career: cli.File?,  // play the career that's saved in FILE, or start one there, on DAY or day 1
 }
 
-Options is cli.Cli { day as "DAY" }
+Options is cli.Cli { day as "DAY", career as "--career FILE" }
 
 // How long the program has to finish after a signal such as SIGTERM.
 const time_to_stop = 5s
 
 // Takes over the terminal, runs the view until it ends, and then puts the terminal back.
-fn run_on_screen(edit app: App) -> ui.Ending {
+fn run_on_screen(edit app: App, edit file: CareerFile?) -> ui.Ending {
   (ending, received) = terminal.full_screen(time_to_stop, screen => with ScreenIo = screen.io() {
-    ui.run(edit app, (edit draft, edit provider) => with ui.View = edit provider {
-      view.show(edit draft)
-    })
+    if edit file is some(open_file) {
+      run_career(edit app, edit open_file)
+    } else {
+      ui.run(edit app, (edit draft, edit provider) => with ui.View = edit provider {
+        view.show(edit draft)
+      })
+    }
   })
 
   // If a signal stopped the program, it exits by that signal once main has returned.
@@ -30,14 +37,49 @@ fn run_on_screen(edit app: App) -> ui.Ending {
   ending
 }
 
-fn main() -> u8 {
+// The view runs again after a pass that handles a key, and only its last pass is painted. So a
+// change is saved before it's shown. `ui.run` would have to copy the file along with the game.
+fn run_career(edit app: App, edit file: CareerFile) -> ui.Ending {
+  var last_tried = app.snapshot()
+  ui.run_without_undo((edit provider) => with ui.View = edit provider {
+    view.show(edit app)
+    if app.snapshot() is some(snapshot) and snapshot != last_tried {
+      app.is_unsaved = false
+      file.save(snapshot) catch _ { app.is_unsaved = true }
+      last_tried = snapshot
+    }
+  })
+}
+
+fn start_career(path: Path, day: Day?) -> (CareerFile, App) {
+  if io.stat(path) is not none {
+    if day is not none { fail Problem.already_begun }
+    return career_file.open(path)
+  }
+
+  app = App.new(day else 1, Career.new())
+  (career_file.create(path, app.snapshot() else panic("a career has a snapshot")), app)
+}
+
+pub fn main() -> u8 {
   options = cli.read<Options>("true-the-wheel") catch e { return cli.report(e) }
-  var app = App.new(options.day else (1 + Random.below(last_day)))
-  ending = run_on_screen(edit app) catch e {
+  var (file, app): (CareerFile?, App) = if options.career is some(career) {
+    (opened, resumed) = start_career(career.path(), options.day) catch e {
+      return match e {
+        Problem(problem) => io.report(1, "true-the-wheel: {career}: {problem.message}")
+        io.Error(reason) => io.report(1, "true-the-wheel: {reason}")
+      }
+    }
+
+    (opened, resumed)
+  } else {
+    (none, App.new(options.day else (1 + Random.below(last_day))))
+  }
+
+  ending = run_on_screen(edit app, edit file) catch e {
     return io.report(1, "true-the-wheel: can't use the terminal: {e}")
   }
 
-  // Save the user's work however it ended, but act on what they chose only after a quit.
   match ending {
     :quit => 0
     :interrupted => 130  // as a shell reports Ctrl-C

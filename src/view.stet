@@ -37,6 +37,7 @@ fn title_line(app: App) {
 
   ui.row(gap: 1, () => {
     ui.label("TRUE THE WHEEL", style: look.accent, width: :fill)
+    if app.is_unsaved { ui.label("Not saved", style: look.alarm) }
     ui.label("Day {app.day} · {progress} · {money}", style: look.faint)
   })
 }

@@ -1,0 +1,139 @@
+// These tests run whole games side by side, on a simulated machine with a disk.
+import extra/tui
+import server/scenarios {
+  HostProcess, becomes_true, main_host, read_file_bytes, start_command, write_file,
+}
+import ./main
+
+fn screen(game: HostProcess) -> Text {
+  var pane = tui.Pane.new(80, 24, 0)
+  _ = pane.push(game.terminal_output().bytes)
+  pane.frame(0).text()
+}
+
+// Types the keys, and waits for the screen to show the text.
+fn press(game: HostProcess, keys: Str, expected: Str) {
+  game.type_text(keys)
+  expect becomes_true(5s, () => screen(game).contains(expected))
+}
+
+fn start(arguments: Str = "--career shop") -> HostProcess {
+  game = start_command(arguments, has_terminal: true)
+  press(game, "", "Savings")
+  game
+}
+
+fn quit(game: HostProcess) {
+  game.type_text("q")
+  expect game.wait_for_exit(5s) == 0
+}
+
+fn expect_refusal(arguments: Str, reason: Str) {
+  before = read_file_bytes("shop")
+  result = scenarios.run_command(arguments)
+  expect result.exit_code == 1 and result.stderr.contains(reason) and result.stdout == ""
+  expect read_file_bytes("shop") == before
+}
+
+test "q quits a career at once, and I come back to the same screen" with scenarios {
+  scenarios.run(main.main, autostart: false, () => {
+    game = start()
+    press(game, "\rjjjhhkla", "It says to loosen spoke 2.")
+    left = screen(game)
+    quit(game)
+    expect left.contains("Day 1 ") and screen(start()) == left
+  })
+}
+
+test "a snap that has been shown survives a kill or a power cut" with scenarios {
+  scenarios.run(main.main, autostart: false, () => {
+    game = start()
+    press(game, "\rjjjllllllll", "PING!")
+    if each(true, false) { game.signal(:kill) } else { main_host().power_loss() }
+    _ = game.wait_for_exit(5s)
+
+    back = start()
+    press(back, "u", "There's no turn that can be undone.")
+    expect screen(back).contains("4  R snapped") and screen(back).contains("within 18 turns")
+  })
+}
+
+test "Ctrl-C during a ride comes back to its settlement, which is paid once" with scenarios {
+  scenarios.run(main.main, autostart: false, () => {
+    game = start()
+    press(game, "\rjjjhhhjllkkl{"j".repeat(11)}l\r", "Enter skip")
+    game.type_text("\x03")
+    expect game.wait_for_exit(5s) == 130
+
+    back = start()
+    expect screen(back).contains("Paid $8.00 of $8.00, and $2.00 tip")
+    press(back, "\r", "Customer 2 of 6 · Savings $10.00")
+    quit(back)
+    expect screen(start()).contains("Customer 2 of 6 · Savings $10.00")
+  })
+}
+
+test "after a save fails, every screen says so and q asks, until one works" with scenarios {
+  scenarios.run(main.main, autostart: false, () => {
+    game = start()
+    main_host().edit_disk(disk => disk.free_bytes = 0)
+    for (keys, part) in [
+      ("\r", "Roundness"),
+      ("?", "How to true a wheel"),
+      ("q", "Quit and lose unsaved work?"),
+      ("n\r", "Ride it anyway?"),
+      ("y", "Enter skip"),
+      ("\r", "Paid"),
+      ("\r", "Osei"),
+      ("\r\ry\r\r".repeat(5), "You took"),
+    ] {
+      press(game, keys, part)
+      expect screen(game).contains("Not saved")
+    }
+
+    main_host().edit_disk(disk => disk.free_bytes = 1_000_000)
+    press(game, "\r", "Day 2 ")
+    expect not screen(game).contains("Not saved")
+    quit(game)
+    expect screen(start()).contains("Day 2 ")
+  })
+}
+
+test "quitting with unsaved work leaves the last save" with scenarios {
+  scenarios.run(main.main, autostart: false, () => {
+    game = start()
+    press(game, "\rl", "> 1 L       +1")
+    main_host().edit_disk(disk => disk.free_bytes = 0)
+    press(game, "lq", "Quit and lose unsaved work?")
+    game.type_text("y")
+    expect game.wait_for_exit(5s) == 0 and screen(start()).contains("> 1 L       +1")
+  })
+}
+
+test "a file that can't be played is refused, and left as it was" with scenarios {
+  scenarios.run(main.main, autostart: false, () => {
+    game = start()
+    expect_refusal("--career shop", "another game is playing")
+    press(game, "\r", "Roundness")
+    expect_refusal("--career shop", "another game is playing")
+    quit(game)
+    expect_refusal("--career shop 5", "DAY")
+    expect_refusal("--career nowhere/shop", "no such file or folder")
+
+    good = read_file_bytes("shop") else panic("it wasn't saved")
+    write_file("shop", good[..good.size / 2])
+    expect_refusal("--career shop", "cut short")
+    write_file("shop", "hello")
+    expect_refusal("--career shop", "isn't a career")
+    write_file("shop", "")
+    expect_refusal("--career shop", "empty")
+  })
+}
+
+test "a new career starts on DAY, beside another that's being played" with scenarios {
+  scenarios.run(main.main, autostart: false, () => {
+    _other = start("--career other")
+    quit(start("--career shop 9999"))
+    expect screen(start()).contains("Day 9999 · Customer 1 of 6 · Savings $0.00")
+  })
+}
