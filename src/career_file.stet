@@ -45,6 +45,8 @@ pub type CareerFile { path: Path, locked: io.File }
 // Fails if anything has this name. The first save makes the name durable, and until then a power
 // cut has nothing to lose.
 pub fn create(path: Path, snapshot: Snapshot) -> CareerFile {
+  if path.display().ends_with("/") { fail io.error(path, :is_folder) }
+
   CareerFile { path, locked: put_in_place(path, encode(snapshot), :nothing) }
 }
 

@@ -119,6 +119,8 @@ test "a file that can't be played is refused, and left as it was" with scenarios
     quit(game)
     expect_refusal("--career shop 5", "DAY")
     expect_refusal("--career nowhere/shop", "no such file or folder")
+    expect_refusal("--career new/", "folder")
+    expect read_file_bytes("new") is none
 
     good = read_file_bytes("shop") else panic("it wasn't saved")
     write_file("shop", good[..good.size / 2])
