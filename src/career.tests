@@ -157,3 +157,19 @@ test "without a career, no premises are named or offered" {
   closing = player.play_perfect_day()
   expect not closing.contains("For sale") and player.press("b") == closing
 }
+
+test "the help fits the screen, and explains a career or how to start one" {
+  var player = in_a_career(), visitor = Player.new()
+  screen = player.press("?")
+  for part in [
+    "The aim",
+    "also costs $1.00",
+    "b buys",
+    "Every change is saved",
+    "Esc closes this",
+  ] {
+    expect screen.contains(part)
+  }
+
+  expect visitor.press("?").contains("start with --career FILE")
+}

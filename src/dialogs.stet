@@ -1,6 +1,7 @@
 // The boxes that open on top of a screen.
 import extra/term_ui as ui
 import ./app { App, Dialog }
+import ./career
 import ./job
 import ./look
 import ./shortcut
@@ -33,6 +34,20 @@ const lessons: List<(Text, Text)> = [
   ),
 ]
 
+const career_tip = "For savings, premises and a game that's saved, start with --career FILE."
+
+const career_lessons: List<(Text, Text)> = [
+  (
+    "Savings",
+    "Pay and tips go in as each customer leaves. Advice that names a turn also costs {look.money(career.advice_price)}, or all you have if that's less.",
+  ),
+  (
+    "Moving up",
+    "At closing, b buys the next premises. They pay more from the next morning, but customers are fussier. Buy your own shop to win.",
+  ),
+  ("Saving", "Every change is saved. If that fails, the next one tries again."),
+]
+
 pub fn show(edit app: App, dialog: Dialog) {
   match dialog {
     :help => help(edit app)
@@ -44,15 +59,25 @@ pub fn show(edit app: App, dialog: Dialog) {
 fn help(edit app: App) {
   // This box covers the title line, which is where the other screens say so.
   warning = if app.is_unsaved { " · Not saved" } else { "" }
-  ui.dialog("help", "How to true a wheel{warning}", width: :fixed(80), gap: 1, () => {
-    for (topic, lesson) in lessons {
+
+  // A career's lessons take the room of the gaps.
+  (shown, gap) = if app.career is none { (lessons, 1) } else { (lessons + career_lessons, 0) }
+  ui.dialog("help", "How to true a wheel{warning}", width: :fixed(80), gap: gap, () => {
+    for (topic, lesson) in shown {
       ui.row(() => {
         ui.label(topic, style: look.strong, width: :fixed(11))
         ui.text(lesson, width: :fill)
       })
     }
 
-    ui.label("Esc closes this. q quits, but asks first if there's work to lose.", style: look.faint)
+    ui.column(() => {
+      ui.label(if app.career is none { career_tip } else { "" }, style: look.faint)
+      ui.label(
+        "Esc closes this. q quits, but asks first if there's work to lose.",
+        style: look.faint,
+      )
+    })
+
     if ui.is_pressed(:enter) or ui.is_pressed(:char('?')) { app.dialog = none }
     ways_out(edit app)
   })
