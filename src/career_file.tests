@@ -1,3 +1,4 @@
+import codec
 import system { FakeDisk }
 import tasks
 import ./career { Career }
@@ -35,6 +36,23 @@ test "a file that's cut short anywhere, or has any byte changed, is refused" {
     expect decode(good[..at]) fails _
     expect decode(changed) fails _
   }
+}
+
+// A file names its wheels by their day, so this also fails if a day's wheels change.
+test "a career that the first release saved still opens" {
+  hex = [
+    "547275652074686520576865656c206361726565720a3b86b52889ac16d13d47497e597067bc67ba78b2c570",
+    "ebb002000dac2818a7c094141848c06877185bc068771869c068771861c068771862c068771862c01e981864",
+    "c068771861c06877185ec068771858c068771859c068771857c068771859c068771860c068771853c06877c1",
+    "200782490a071802c0d2c7861b24e7473348cf6e508f19d301c0a98319e80300e0c0a98302a902490a071800",
+    "c0c76a00c0c76a00c0c76a00c0c76a00c0c76a00c0c76a00c0c76a00c0c76a02c0d2c70aa103631e8050df58",
+    "19ba0118c819200301c06a46",
+  ]
+
+  game = decode(codec.from_hex(hex.join("")) else panic("bad hex"))
+  expect game.career?.savings == 1000 and game.receipts.size == 1 and game.selected == 2
+  expect game.job.patience - game.job.waited == 27 and game.job.stand.history.size == 1
+  expect game.job.stand.wheel.tensions()[..4] == [0, 70, 99, 103]
 }
 
 test "a file that's too large is neither read nor written" {

@@ -1,22 +1,19 @@
 // Types into the built program, PROGRAM, on a terminal of its own, and checks what it draws.
 //
-// Keep this to starting, a key or two and quitting. Test whole screens with a ui.Session.
+// Keep this to what only the real program shows. Test whole screens with a ui.Session.
 import exec
-import net
 import settings
 import tasks
 import extra/tui
+import /src/app { App }
+import /src/career { Career }
+import /src/career_file
+import /src/wheel { Turn }
 
-// Plays the program's output on `screen`, which is a terminal emulator, until that shows `text`.
-fn wait_for(terminal: net.Conn, edit screen: tui.Pane, text: Str) {
-  while not screen.frame(0).text().contains(text) {
-    output = tasks.limit_waits(10s, () => terminal.next()) catch _ { none }
-    _ = screen.push(output else panic("it didn't show {text}, but {screen.frame(0).text()}"))
-  }
-}
+// `screen` is a terminal emulator, on which the program's output is played.
+type Game { child: exec.Child, screen: tui.Pane }
 
-fn main() {
-  program = settings.program("PROGRAM") else panic("PROGRAM isn't set")
+fn start(command: exec.Command) -> Game {
   options = exec.Start {
     input: :terminal,
     output: :terminal,
@@ -25,19 +22,79 @@ fn main() {
     input_permit: exec.any_input(),
   }
 
-  :started(child) = exec.start("{program} 1", options) else panic("it didn't start")
-  terminal = Exec.stream(child, :input) else panic("it has no terminal")
-  var screen = tui.Pane.new(80, 24, 0)
-  wait_for(terminal, edit screen, "Day 1 ")
-  terminal.add("\r".bytes)
-  wait_for(terminal, edit screen, "Roundness")
-  terminal.add("+".bytes)
-  wait_for(terminal, edit screen, "> 1 L       +1")
-  terminal.add("q".bytes)
-  wait_for(terminal, edit screen, "Quit and lose today's work?")
-  terminal.add("y".bytes)
+  :started(child) = exec.start(command, options) else panic("it didn't start")
+  Game { child, screen: tui.Pane.new(80, 24, 0) }
+}
+
+// Types the keys, and waits for the screen to show the text.
+fn Game.press(edit self, keys: Str, text: Str) {
+  terminal = Exec.stream(@child, :input) else panic("it has no terminal")
+  terminal.add(keys.bytes)
+  while not @screen.frame(0).text().contains(text) {
+    output = tasks.limit_waits(10s, () => terminal.next()) catch _ { none }
+    _ = @screen.push(output else panic("it didn't show {text}, but {@screen.frame(0).text()}"))
+  }
+}
+
+fn Game.quit_by(edit self, key: Str) {
+  terminal = Exec.stream(@child, :input) else panic("it has no terminal")
+  terminal.add(key.bytes)
 
   // Read to the end, since it can't end while the terminal's buffer is full.
   while tasks.limit_waits(10s, () => terminal.next()) is not none {}
-  if not exec.wait_for_end(child) is :exited(0) { panic("it didn't end cleanly") }
+  if not exec.wait_for_end(@child) is :exited(0) { panic("it didn't end cleanly") }
+}
+
+fn play_without_a_career(command: exec.Command) {
+  var game = start(command)
+  game.press("", "Day 1 ")
+  game.press("\r", "Roundness")
+  game.press("+", "> 1 L       +1")
+  game.press("q", "Quit and lose today's work?")
+  game.quit_by("y")
+}
+
+fn kill_a_career(command: exec.Command) {
+  var game = start(command)
+  game.press("", "Savings $0.00")
+  game.press("\rjjjllllllll", "PING!")
+
+  second = exec.run(command, timeout: 10s)
+  if second.code() != 1 or not second.error.contains("another game is playing") {
+    panic("a second game wasn't refused")
+  }
+
+  _ = exec.stop(game.child, :kill, 10s)
+  var back = start(command)
+  back.press("", "4  R snapped")
+  back.press("u", "There's no turn that can be undone.")
+  back.press("", "within 18 turns")
+  back.quit_by("q")
+}
+
+// The file is within a few hundred turns of its limit.
+fn resume_the_largest_career(command: exec.Command) {
+  var app = App.new(1, Career.new())
+  app.go_on()
+  var saved = app.snapshot() else panic("it isn't a career")
+  saved.waited = 262_000
+  saved.turns = List.filled_by(saved.waited, index => Turn {
+    spoke: 0,
+    direction: if index % 2 == 0 { :tighten } else { :loosen },
+  })
+
+  _ = career_file.create("largest", saved)
+
+  var game = start(command)
+  game.press("", "too late for a tip")
+  game.press("u", "> 1 L       +1")
+  game.press("a", "It says to")
+  game.quit_by("q")
+}
+
+fn main() {
+  program = settings.text("PROGRAM") else panic("PROGRAM isn't set")
+  play_without_a_career("{program} 1")
+  kill_a_career("{program} --career shop")
+  resume_the_largest_career("{program} --career largest")
 }
