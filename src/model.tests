@@ -20,6 +20,19 @@ pub fn Model.new(order: Order, wheel: Wheel, patience: Int) -> Model {
   Model { order, bare_rim: wheel.bare_rim, spokes: wheel.spokes, patience_left: patience }
 }
 
+// Changes the roadside's terms to those of the premises with this name.
+pub fn Model.move_to(edit self, premises: Str) {
+  (times, percent, turns_less) = match premises {
+    "roadside" => (1, 100, 0)
+    "market_stall" => (2, 75, 5)
+    else => (3, 50, 10)
+  }
+
+  @order.fee *= times
+  @order.tolerance = @order.tolerance * percent / 1000 * 10
+  @patience_left -= turns_less
+}
+
 pub fn Model.tension(self, at: Int) -> Int {
   if @spokes[at].condition is :snapped { 0 } else { max(0, @spokes[at].stretch) }
 }

@@ -1,6 +1,8 @@
 // These tests play the game by its keys, with no terminal.
+import ./fixtures { career_at }
 import ./model { Model }
 import ./player { Player, at_customer, at_the_stand, down, enter, escape, left, right, up }
+import ./premises { Premises }
 import ./rim
 import ./wheel { Direction, Turn }
 
@@ -518,21 +520,30 @@ fn expect_ride_and_takings(edit player: Player, model: Model) {
   expect screen.contains("That was {model.worst_place()}.")
   expect (listed(screen, "snapped."), listed(screen, "went slack.")) == model.failed_spokes()
   expect screen.contains("Paid {look.money(pay)} of {look.money(model.order.fee)}{tip_text}\n")
-  expect player.press(enter).contains("Takings {look.money(pay + tip)}")
+  total = match player.app.career?.savings {
+    some(savings) => "Savings {look.money(savings + pay + tip)}"
+    none => "Takings {look.money(pay + tip)}"
+  }
+
+  expect player.press(enter).contains(total)
 }
 
 // A wheel that's trued first ends up near the tolerance, where the pay and the tip are decided.
 test "the screens agree with a plain model of a repair" (
   day: app.Day,
   served: Served,
+  premises: Premises?,
   is_trued_first: Bool,
   actions: List<(Action, Presses)>,
 ) {
   set_time_limit(120s)
-  var player = Player.new(day)
+  var player = Player { ..Player.new(), app: App.new(day, premises.map(place => career_at(place))) }
   _ = player.press("{enter}{enter}y{enter}{enter}".repeat(served) + enter)
-  job = player.app.job
+
+  // The model starts from the roadside's job, and works out other terms for itself.
+  job = at_customer(day, served).app.job
   var model = Model.new(job.customer.order, job.stand.wheel, job.patience)
+  if premises is some(place) { model.move_to(place.name) }
 
   if is_trued_first {
     player.true_the_wheel()
