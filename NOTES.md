@@ -45,4 +45,5 @@
 - Money has a comma from $1,000.00 up.
 - After a save fails, the next change tries again, even if it only chooses another spoke. A career that can be read but not written opens, and its saves fail.
 - If FILE is removed or replaced during play, the next save puts this career back there, unless another game is playing what's there now.
-- A career's file holds at most 1 MiB, which is about 250,000 turns of one wheel that haven't been undone. Past that a save fails, and a larger file isn't a career. Nor is one that's been damaged or edited.
+- A career's file holds at most 1 MiB, which is about 250,000 turns of one wheel that haven't been undone. Past that a save fails, and a larger file isn't a career. Nor is one that's been damaged.
+- A new FILE is made before the game takes over the terminal, so it's there even if that then fails.

@@ -5,6 +5,7 @@ A repair game for the terminal. Six customers bring bent bicycle wheels to your 
     stet build
     tmp/main       # a day picked at random
     tmp/main 42    # day 42, which always brings the same wheels
+    tmp/main --career my.career    # a career that's saved
 
 It looks best at 80 by 24 or larger, and needs 47 columns to show all the figures.
 
@@ -17,6 +18,8 @@ Clear every `!` and the wheel is ready. Where the rim leans left, tighten an R s
 
 If five turns or fewer can make the wheel ready, advice takes a shortest way. Further out, it heads for a cure that may be longer than yours. On a wheel that's far too tight, it says how many turns to undo, for free.
 
+After the ride, the settlement says where the rim was worst, and lists the spokes that snapped or went slack.
+
 | Key | What it does |
 |-|-|
 | ↑ ↓, or k j | Chooses a spoke |
@@ -25,35 +28,61 @@ If five turns or fewer can make the wheel ready, advice takes a shortest way. Fu
 | u or Backspace | Undoes a turn |
 | a | Gives advice, while the customer waits |
 | Enter | Rides the wheel, or carries on |
+| b | Buys the next premises, on a career's closing screen |
 | ? | Explains how to true a wheel |
-| q | Quits. It asks first, except at the first customer's arrival and once the stand has closed |
+| q | Quits. It asks first, except at the first customer's arrival and once the stand has closed. In a career it asks only if a save has failed |
 | Ctrl-C | Quits at once |
+
+## A career
+`--career FILE` resumes the career in FILE. If there's no such file, it starts one at the roadside with no savings, on DAY if that's given, or else on day 1.
+
+Pay and tips go into your savings as each customer leaves. Advice that costs patience also costs $1.00, or all you have if that's less. Each evening you can buy the next premises, whose terms start in the morning. Buying your own shop wins, and you can play on.
+
+| Premises | Price | Fees | Tolerance | Patience |
+|-|-|-|-|-|
+| Market stall | $200 | double | three quarters | 5 turns less |
+| Workshop | $600 | triple | half | 10 turns less |
+| Your own shop | $1,200 | triple | half | 10 turns less |
+
+Those terms are relative to the roadside's, with tolerances rounded down to 0.01 mm. A day brings the same wheels, loads and roads everywhere.
+
+Every change is saved before it's shown. You come back to the same screen, spoke, advice, patience and undos, except that boxes are closed and a ride resumes at its settlement. If a save fails, play goes on, and every screen says "Not saved" until a later one works.
+
+The game won't start, and exits with 1, if FILE can't be read or created, isn't a whole career, is being played by another game, or exists when DAY is given.
 
 ## What's proved
 - **Undo.** Undoing a turn that snapped nothing restores exactly the earlier wheel, and what could be undone before it, even if you've chosen another spoke or taken advice since.
-- **Every wheel can be trued.** A wheel arrives with every spoke whole. Some turns of its free spokes bring it within tolerance with nothing snapped, and making them earns the whole fee and the tip.
+- **Every wheel can be trued.** At all premises, a wheel arrives with every spoke whole. Some turns of its free spokes bring it within tolerance with nothing snapped, and making them earns the whole fee and the tip.
 - **No luck.** The same rim with the same tensions gets the same ride and the same pay from a customer, however you got there.
 - **Pay.** It goes by the rim's worst wobble or hop, at the start or after any leg of the ride. A straighter ride never pays less, and only one that stays within tolerance earns the whole fee. A wheel that's ready gets no worse on the road, so it always does. The customers come in order, and each pays once, as they leave, for the wheel as it then stands.
 - **The tip.** It's a quarter of the fee if the ride stays within tolerance and the wait was within the customer's patience, whether or not the wheel was ready. Otherwise there's none.
 - **Patience.** A quarter turn costs one turn of it, and advice that names a turn costs five. Nothing else costs any, not even asking again while that advice is showing, and nothing gives any back.
 - **Advice near the end.** If a wheel needs work and has all its spokes, and five turns or fewer can make it ready with none refused and no snap, then advice names a turn. That turn leaves it one turn nearer.
+- **Savings.** They're never below zero. They go up by just the pay and tip as a customer leaves. They go down by $1.00, or to nothing if they're less, just when advice costs patience, and by the price of premises that you buy. No other action changes them.
+- **Moving up.** A purchase is of the next premises, at closing, once an evening at most, and is made whenever you ask then and have the price. Customers have the terms of the day's premises, which change only in the morning. The win records the days that the career had lasted. The figures in the table above are only tested.
+- **Resuming.** A game that's resumed has the day, career, screen, ledger and time waited of the record that it's given. Making, saving and reading that record are only tested.
 - **A turn.** Tightening a spoke pulls the rim at that spoke to its side and toward the hub, slackens each neighbor that's pulling, and leaves the other spokes alone. Loosening does the reverse. This leaves out a turn that snaps a spoke, or that takes up or lets out slack, which can move the rim the other way, or not at all (see NOTES.md).
 - **Rust and snaps.** A rusted or snapped spoke is never turned, and no turn or undo mends one. No spoke snaps on the stand at 160 or less, and the turn that advice suggests is for the spoke that it chooses, and never snaps one.
 
-The proofs stop at the game's actions in src/app.stet. They don't cover which key does what, or anything that's drawn. They're about calls that return, so they don't rule out a crash.
+The proofs stop at the game's actions in src/app.stet and src/snapshot.stet. They don't cover which key does what, the file, or anything that's drawn. They're about calls that return, so they don't rule out a crash.
 
 ## What's checked at run time
 - That a wheel arrives too bent to earn anything. The game draws wheels until one is.
 - That heading for the cure would true a wheel that's more than five turns from ready. If it wouldn't, the advice is to undo.
+- That a career's file has the right checksum, that its turns are ones that the stand allows, and that its counts are in range.
 - Overflows and indexes.
 
 ## What's only tested
-- That all six wheels of all 9,999 days do arrive, and have advice as they do.
+- That all six wheels of all 9,999 days do arrive, and have advice as they do, at all premises.
 - How far a turn moves the tensions and the rim, that a spoke does snap above 160, what the road does to a slack or tight one, and how much of the fee a partly trued wheel earns.
 - That the number of undos in advice is the fewest that will do, and that following advice, undos included, trues any wheel that has all its spokes.
 - That the same wheel always gets the same advice.
-- That no single key but Ctrl-C ends a day that you've begun, and that no key reaches the wheel behind the question.
+- That no single key but Ctrl-C loses a day that you've begun, and that no key reaches the wheel behind the question.
+- That coming back to a career changes nothing. After each generated key, a test saves and resumes the game, and compares the whole of it.
+- That a change is saved before it's shown, and survives a kill or a power cut. That a failed save leaves a whole file, and that a second game is kept out, even during a save.
+- That bad files are refused and left alone, and that none crashes the game.
+- Where the settlement says the rim was worst, and its lists of spokes.
 - That the stand warns of just the turns that would snap a spoke.
 - The keys, that they can't touch a wheel during its ride, the screens, and adding up the day's takings.
 
-One test plays generated keys on the game and on a plain model (src/model.tests), and compares the figures on the screen, from the table of spokes to the pay. In another, the model tries every way of up to five turns, and finds none shorter than advice's.
+One test plays generated keys on the game and on a plain model (src/model.tests), and compares the figures on the screen, from the table of spokes to the pay, at all premises. In another, the model tries every way of up to five turns, and finds none shorter than advice's.
