@@ -1,4 +1,6 @@
 // A wheel, and what a quarter turn of one spoke does to it.
+part round
+
 import ./rim { Offset, Position, Shape, Tensions, around, spoke_count }
 
 // The most that a spoke can bear. Any more snaps it.
