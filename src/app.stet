@@ -10,7 +10,7 @@ import ./premises { Premises }
 import ./ride { leg_count }
 import ./rim { Position, spoke_count }
 import ./shortcut { is_nearly_ready, wastes_nothing }
-import ./wheel { Direction, Refusal, Turn, Wheel }
+import ./wheel { Direction, Refusal, RoundRefusal, Turn, Wheel }
 
 // A day's number is short, so that it's easy to pass on. The day after the last is day 1.
 pub const last_day = 9999
@@ -26,6 +26,10 @@ pub type Notice =
   | hint(Turn)
   | no_hint
   | undo_advised(Size)
+  // The counts are of spokes.
+  | round_made(Direction, Size)
+  | round_refused(RoundRefusal)
+  | round_undone(Size)
 
 pub type LegsRidden = Int where 0 <= it <= leg_count
 
@@ -44,7 +48,7 @@ pub type App {
   pub readonly receipts: List<Payment> = [],
   pub readonly job: Job,
   pub readonly selected: Position = 0,
-  // The wheel before the last turn or undo, so that the table can show what changed.
+  // The wheel before the last turn, round or undo, so that the table can show what changed.
   pub readonly previous_wheel: Wheel,
   // What came of the player's last action, if it's worth a word.
   pub readonly notice: Notice? = none,
@@ -58,16 +62,18 @@ pub type App {
       and @job.customer == premises_in(@career).welcome(customers.all[@receipts.size])
   }
 
-  // Only a turn, an undo or the next customer changes what's on the stand.
-  claim every method except [turn, undo, go_on, see_customer_off] { @job.stand == old @job.stand }
+  // Only a turn, a round, an undo or the next customer changes what's on the stand.
+  claim every method except [turn, go_around, undo, go_on, see_customer_off] {
+    @job.stand == old @job.stand
+  }
 
   claim every method except [go_on, see_customer_off] { @receipts == old @receipts }
 
   // Only a customer who's leaving, advice, a purchase or a new day changes a career.
   claim every method except [ask_for_hint, buy, go_on, see_customer_off] { @career == old @career }
 
-  // Only a turn or advice keeps a customer waiting.
-  claim every method except [turn, ask_for_hint, go_on, see_customer_off] {
+  // Only a turn, a round or advice keeps a customer waiting.
+  claim every method except [turn, go_around, ask_for_hint, go_on, see_customer_off] {
     @job.waited == old @job.waited and @job.patience == old @job.patience
   }
 
@@ -249,19 +255,34 @@ pub fn App.turn(edit self, direction: Direction) {
   @notice = if @job.stand.wheel.has_snapped_since(before) { :snapped } else { none }
 }
 
+pub fn App.go_around(edit self, direction: Direction) {
+  before = @job.stand.wheel
+  count = @job.go_around(direction) catch reason {
+    @notice = :round_refused(reason)
+    return
+  }
+
+  @previous_wheel = before
+  @notice = :round_made(direction, count)
+}
+
 pub fn App.undo(edit self) {
   claim @job.waited == old @job.waited
   claim if (old @job.stand.history).is_empty() { identical(@job, old @job) }
 
   before = @job.stand.wheel
-  turn = @job.undo() else {
+  move = @job.undo() else {
     @notice = :nothing_to_undo
     return
   }
 
   @previous_wheel = before
-  @selected = turn.spoke
-  @notice = :undone(turn)
+  if move.turn() is some(turn) {
+    @selected = turn.spoke
+    @notice = :undone(turn)
+  } else {
+    @notice = :round_undone(@job.stand.wheel.round_size(move.direction))
+  }
 }
 
 pub fn App.ask_for_hint(edit self) {

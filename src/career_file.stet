@@ -21,7 +21,7 @@ pub table Problem | message: LogLine {
 // A file has this, then a checksum of the rest, and then a Snapshot.
 const heading = "True the Wheel career\n"
 
-// Each turn takes a hundred times as much memory as it does of the file.
+// Each move takes a hundred times as much memory as it does of the file.
 const max_bytes = 1 << 20
 
 fn encode(snapshot: Snapshot) -> List<u8> {

@@ -2,7 +2,7 @@ import codec
 import system { FakeDisk }
 import tasks
 import ./career { Career }
-import ./wheel
+import ./stand { Move }
 
 with Fs, Disk, FileInfo, FileControl = FakeDisk.new()
 
@@ -57,7 +57,7 @@ test "a career that the first release saved still opens" {
 
 test "a file that's too large is neither read nor written" {
   var large = snapshot_of(2), file = create("shop", snapshot_of(1))
-  large.turns = List.filled(300_000, wheel.Turn { spoke: 0, direction: :tighten })
+  large.moves = List.filled(300_000, Move { spoke: 0, direction: :tighten })
   expect file.save(large) fails io.Error { reason: :too_large, .. }
   _ = take file
   expect day_in("shop") == 1

@@ -7,8 +7,8 @@ import ./premises { Premises }
 import ./ride { Ride }
 import ./rim { Shape }
 import ./shortcut { is_nearly_ready, wastes_nothing }
-import ./stand { Stand }
-import ./wheel { Turn, Wheel }
+import ./stand { Move, Stand }
+import ./wheel { Direction, Turn, Wheel }
 
 // How many turns of the customer's patience a hint uses up.
 pub const hint_cost = 5
@@ -61,12 +61,22 @@ pub fn Job.turn(edit self, turn: Turn) {
   @waited += 1
 }
 
-// Makes a saved job's turns again, and takes up its wait. Returns false if they can't be right.
-pub fn Job.catch_up(edit self, turns: [Turn], waited: Size) -> Bool {
+// Makes a round, and returns how many spokes it turned.
+pub fn Job.go_around(edit self, direction: Direction) -> Size {
+  count = @stand.go_around(direction)
+  @waited += count
+  count
+}
+
+// Makes a saved job's moves again, and takes up its wait. Returns false if they can't be right.
+pub fn Job.catch_up(edit self, moves: [Move], waited: Size) -> Bool {
   claim if result { @waited == waited }
 
-  for turn in turns {
-    @turn(turn) catch _ { return false }
+  for move in moves {
+    match move.turn() {
+      some(turn) => @turn(turn) catch _ { return false }
+      none => _ = @go_around(move.direction) catch _ { return false }
+    }
   }
 
   if waited < @waited { return false }
@@ -75,10 +85,10 @@ pub fn Job.catch_up(edit self, turns: [Turn], waited: Size) -> Bool {
 }
 
 // Undoing takes no time, but doesn't give any back.
-pub fn Job.undo(edit self) -> Turn? {
+pub fn Job.undo(edit self) -> Move? {
   claim @waited == old @waited
   claim if (old @stand.history).last() is some(step) {
-    result == step.turn and @stand.wheel == step.before
+    result == step.move and @stand.wheel == step.before
   } else {
     result is none and @stand == old @stand
   }

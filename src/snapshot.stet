@@ -1,10 +1,11 @@
 // What's saved of a career, and how a game is made from that again.
 //
-// A snapshot has no wheel. The day brings the same one again, and the turns are made on it anew, so
+// A snapshot has no wheel. The day brings the same one again, and the moves are made on it anew, so
 // no file can put a wheel on the stand that play couldn't have.
 part of app
 
 import bytes { Bytes }
+import ./stand { Move }
 import ./wheel { Spoke, turn_gain }
 
 pub data Snapshot {
@@ -12,15 +13,18 @@ pub data Snapshot {
   career: Career,
   scene: Scene,
   receipts: List<Payment>,
-  // The turns that haven't been undone, oldest first.
-  turns: List<Turn>,
+  // The turns and rounds that haven't been undone, oldest first.
+  moves: List<Move>,
   waited: Size,
   selected: Position,
   previous_spokes: [Spoke; spoke_count],
   notice: Notice?,
 }
 
-pub Snapshot is Bytes { is_saved = true }
+pub Snapshot is Bytes {
+  is_saved = true
+  moves as "turns"
+}
 
 // No play gets a count this high, and no play takes one from here to an overflow.
 const max_count = 1 << 48
@@ -33,7 +37,7 @@ pub fn App.snapshot(self) -> Snapshot? {
     // A ride that has begun resumes at its settlement.
     scene: if @scene is :ride(_) { :ride(leg_count) } else { @scene },
     receipts: @receipts,
-    turns: @job.stand.turns_made(),
+    moves: @job.stand.moves_made(),
     waited: @job.waited,
     selected: @selected,
     previous_spokes: @previous_wheel.spokes,
@@ -56,7 +60,7 @@ pub fn App.resume(saved: Snapshot) -> App? {
 
   // At closing, the last customer's wheel is still on the stand.
   var job = job_for(saved.day, saved.career, min(saved.receipts.size, customers.all.size - 1))
-  if not job.catch_up(saved.turns, saved.waited) { return none }
+  if not job.catch_up(saved.moves, saved.waited) { return none }
 
   wheel = job.stand.wheel
   for at, previous in saved.previous_spokes {

@@ -18,6 +18,23 @@ test "I come back to the same spoke, advice, patience and undos" {
   expect undone.contains("within 18 turns")
 }
 
+test "I come back to the same rounds, and one u still takes each back" {
+  var player = in_a_career()
+  _ = player.press(enter)
+  arrived = player.app.job.stand
+
+  // Spoke 1 is at 153, so this round couldn't be made again a turn at a time from there.
+  player.make("1 +7")
+  left = player.press(">j>")
+  player = player.come_back()
+  expect left.contains("That would snap spoke 1.") and player.press("") == left
+
+  undone = player.press("u")
+  player = player.come_back()
+  expect undone.contains("Undid a round of 16 spokes.") and player.press("") == undone
+  expect player.press("u".repeat(7)).contains("within 3 turns") and player.app.job.stand == arrived
+}
+
 test "a ride that had begun resumes at its settlement, and a box is closed" {
   var player = in_a_career()
   _ = player.press(enter)
@@ -107,7 +124,7 @@ test "a snapshot that doesn't add up is refused" {
     3 => saved.receipts[0].tip = 201
     4 => saved.receipts[0].worst_runout = Int.min_value()
     5 => saved.waited = each(0, 1 << 56)
-    6 => saved.turns = List.filled(20, tighten(0))
+    6 => saved.moves = List.filled(20, Move.of(tighten(0)))
     7 => saved.previous_spokes[3].stretch = each(Int.min_value(), Int.max_value())
     8 => saved.selected = rim.around(saved.selected, 1)
     9 => if saved.notice is some(:hint(turn)) { saved.notice = :hint(turn.reversed()) }
@@ -127,7 +144,7 @@ test "whatever a snapshot has in it, it's refused or can be played" (
   if uses_drawn[0] { saved.career = drawn.career }
   if uses_drawn[1] { saved.scene = drawn.scene }
   if uses_drawn[2] { saved.receipts = drawn.receipts }
-  if uses_drawn[3] { saved.turns += drawn.turns.first_items(1) }
+  if uses_drawn[3] { saved.moves += drawn.moves.first_items(1) }
   if uses_drawn[4] { saved.waited = drawn.waited }
   if uses_drawn[5] { saved.selected = drawn.selected }
   if uses_drawn[6] { saved.previous_spokes[0] = drawn.previous_spokes[0] }

@@ -1,22 +1,33 @@
-// The truing stand: a wheel that's being worked on, and the turns that can be undone.
-import ./rim { spoke_count }
-import ./wheel { Turn, Wheel }
+// The truing stand: a wheel that's being worked on, and the moves that can be undone.
+import ./rim { Position, spoke_count }
+import ./wheel { Direction, Turn, Wheel }
 
-pub data Step { turn: Turn, before: Wheel }
+// What one undo takes back: a quarter turn of one spoke, or with no spoke, a round. It isn't a
+// variant, so that a saved Turn reads as a Move, and a Move takes no more of a career's file.
+pub data Move { spoke: Position?, direction: Direction }
+
+pub fn Move.of(turn: Turn) -> Move { Move { spoke: turn.spoke, direction: turn.direction } }
+
+// There's none for a round.
+pub fn Move.turn(self) -> Turn? { Turn { spoke: try @spoke, direction: @direction } }
+
+pub data Step { move: Move, before: Wheel }
+
+type TurnCounts = [Int; spoke_count]
 
 pub type Stand {
   pub readonly wheel: Wheel,
   // The quarter turns that each spoke has had, with loosening counted as negative.
-  pub readonly turns: [Int; spoke_count] = [0; spoke_count],
-  // The turns since the last snap, oldest first.
+  pub readonly turns: TurnCounts = [0; spoke_count],
+  // The moves since the last snap, oldest first.
   pub readonly history: List<Step> = [],
-  // The turns before those, which can't be undone.
-  final_turns: List<Turn> = [],
+  // The moves before those, which can't be undone.
+  final_moves: List<Move> = [],
 }
   // No undo leads to another rim, or to other rusted or snapped spokes.
   claim every step in @history {
     step.before.bare_rim == @wheel.bare_rim
-      and @wheel.spokes[step.turn.spoke].condition is :free
+      and (if step.move.spoke is some(spoke) { @wheel.spokes[spoke].condition is :free })
       and every at, spoke in step.before.spokes { spoke.condition == @wheel.spokes[at].condition }
   }
 
@@ -39,7 +50,7 @@ pub fn Stand.new(wheel: Wheel) -> Stand { Stand { wheel } }
 pub fn Stand.without_history(self) -> Stand { Stand { wheel: @wheel, turns: @turns } }
 
 // Making these on the wheel as it arrived gives this same stand.
-pub fn Stand.turns_made(self) -> List<Turn> { @final_turns + @history.map(step => step.turn) }
+pub fn Stand.moves_made(self) -> List<Move> { @final_moves + @history.map(step => step.move) }
 
 pub fn Stand.turn(edit self, turn: Turn) {
   claim fails == ((old @wheel).refusal(turn) is not none)
@@ -51,20 +62,43 @@ pub fn Stand.turn(edit self, turn: Turn) {
   @wheel = before.turned(turn)
   @turns[turn.spoke] += turn.direction.sign
   if @wheel.has_snapped_since(before) {
-    @final_turns.append(@history.map(step => step.turn))
-    @final_turns.push(turn)
+    @final_moves.append(@history.map(step => step.move))
+    @final_moves.push(Move.of(turn))
     @history.clear()
   } else {
-    @history.push(Step { turn, before })
+    @history.push(Step { move: Move.of(turn), before })
   }
 }
 
-// Returns the turn that was undone, if there was one.
-pub fn Stand.undo(edit self) -> Turn? {
+// Makes a round, and returns how many spokes it turned.
+pub fn Stand.go_around(edit self, direction: Direction) -> Size {
+  before = @wheel
+  @wheel = before.after_round(direction)
+  @turns = plus_round(@turns, before.spokes_in_round(direction), direction.sign)
+  @history.push(Step { move: Move { spoke: none, direction }, before })
+  before.round_size(direction)
+}
+
+fn plus_round(turns: TurnCounts, is_turned: [Bool; spoke_count], amount: Int) -> TurnCounts {
+  var counts = turns
+  for at in 0..spoke_count {
+    if is_turned[at] { counts[at] += amount }
+  }
+
+  counts
+}
+
+// Returns the move that was undone, if there was one.
+pub fn Stand.undo(edit self) -> Move? {
   step = try @history.pop()
   @wheel = step.before
-  @turns[step.turn.spoke] -= step.turn.direction.sign
-  step.turn
+  direction = step.move.direction
+  match step.move.spoke {
+    some(spoke) => @turns[spoke] -= direction.sign
+    none => @turns = plus_round(@turns, @wheel.spokes_in_round(direction), -direction.sign)
+  }
+
+  step.move
 }
 
 // Undoing a turn that snapped nothing restores the whole stand. That includes its history, so the
@@ -75,5 +109,5 @@ pub fn undo_restores(stand: Stand, turn: Turn) -> Bool {
   var worked = stand
   worked.turn(turn)
   if worked.wheel.has_snapped_since(stand.wheel) { return true }
-  worked.undo() == turn and worked == stand
+  worked.undo() == Move.of(turn) and worked == stand
 }

@@ -34,6 +34,6 @@ test "a snap can't be undone, but a later turn can" {
   stand.turn(tighten(0))
   broken = stand
   stand.turn(tighten(8))
-  expect stand.undo() == tighten(8) and stand.undo() is none
+  expect stand.undo() == Move.of(tighten(8)) and stand.undo() is none
   expect stand == broken and stand.wheel.spokes[0].condition is :snapped
 }

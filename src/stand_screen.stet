@@ -48,6 +48,8 @@ pub fn show(edit app: App) {
   if ui.is_pressed(:down) or is_typed("j") { app.move_by(1) }
   if ui.is_pressed(:right) or is_typed("l+=") { app.turn(:tighten) }
   if ui.is_pressed(:left) or is_typed("h-") { app.turn(:loosen) }
+  if is_typed(">") { app.go_around(:tighten) }
+  if is_typed("<") { app.go_around(:loosen) }
   if ui.is_pressed(:backspace) or is_typed("u") { app.undo() }
   if is_typed("a") { app.ask_for_hint() }
 }
@@ -118,6 +120,11 @@ fn notice_text(notice: Notice) -> Run {
     :no_hint => "The manual has nothing to suggest for this wheel."
     :undo_advised(count) =>
       "Some spokes are far too tight. The manual says to undo {count.with_noun("turn", "turns")}."
+    :round_made(:tighten, count) => "Tightened {count.with_noun("spoke", "spokes")}."
+    :round_made(:loosen, count) => "Loosened {count.with_noun("spoke", "spokes")}."
+    :round_refused(:would_snap(spoke)) => "That would snap spoke {spoke + 1}."
+    :round_refused(:no_spoke) => "There's no spoke to turn."
+    :round_undone(count) => "Undid a round of {count.with_noun("spoke", "spokes")}."
   }
 
   Run { text, style: if notice is :snapped { look.bad } else { look.accent } }

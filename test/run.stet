@@ -8,7 +8,7 @@ import extra/tui
 import /src/app { App }
 import /src/career { Career }
 import /src/career_file
-import /src/wheel { Turn }
+import /src/stand { Move }
 
 // `screen` is a terminal emulator, on which the program's output is played.
 type Game { child: exec.Child, screen: tui.Pane }
@@ -78,7 +78,7 @@ fn resume_the_largest_career(command: exec.Command) {
   app.go_on()
   var saved = app.snapshot() else panic("it isn't a career")
   saved.waited = 262_000
-  saved.turns = List.filled_by(saved.waited, index => Turn {
+  saved.moves = List.filled_by(saved.waited, index => Move {
     spoke: 0,
     direction: if index % 2 == 0 { :tighten } else { :loosen },
   })
