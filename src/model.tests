@@ -12,8 +12,10 @@ pub data Model {
   spokes: Spokes,
   patience_left: Int,
   selected: Int = 0,
-  // For each turn that can be undone, the spokes before it and the one that was turned.
-  past: List<(Spokes, Int)> = [],
+  turns: [Int; 16] = [0; 16],
+  // For each turn or round that can be undone, the spokes and turns before it, and the spoke that
+  // undoing it chooses.
+  past: List<(Spokes, [Int; 16], Int?)> = [],
 }
 
 pub fn Model.new(order: Order, wheel: Wheel, patience: Int) -> Model {
@@ -41,8 +43,9 @@ pub fn Model.tension(self, at: Int) -> Int {
 pub fn Model.turn(edit self, sign: Int) {
   if @spokes[@selected].condition is not :free or (sign < 0 and @tension(@selected) == 0) { return }
 
-  @past.push((@spokes, @selected))
+  @past.push((@spokes, @turns, @selected))
   @patience_left -= 1
+  @turns[@selected] += sign
   for (steps, gain) in [(0, 8), (1, -2), (15, -2)] {
     at = (@selected + steps) % 16
     @spokes[at].stretch += sign * gain
@@ -53,8 +56,38 @@ pub fn Model.turn(edit self, sign: Int) {
   }
 }
 
+// Makes a round's turns one by one, and looks for a snap only at the end. Returns what the stand
+// says.
+pub fn Model.go_around(edit self, sign: Int) -> Text {
+  var spokes = @spokes, turns = @turns, count = 0
+  for at in 0..16 {
+    if @spokes[at].condition is :free and (sign > 0 or @tension(at) > 0) {
+      for (steps, gain) in [(0, 8), (1, -2), (15, -2)] {
+        spokes[(at + steps) % 16].stretch += sign * gain
+      }
+
+      turns[at] += sign
+      count += 1
+    }
+  }
+
+  if count == 0 { return "There's no spoke to turn." }
+  for at, spoke in spokes {
+    if spoke.condition is not :snapped and spoke.stretch > 160 {
+      return "That would snap spoke {at + 1}."
+    }
+  }
+
+  @past.push((@spokes, @turns, none))
+  (@spokes, @turns) = (spokes, turns)
+  @patience_left -= count
+  "{if sign > 0 { "Tightened" } else { "Loosened" }} {count} spoke{if count > 1 { "s" } else { "" }}."
+}
+
 pub fn Model.undo(edit self) {
-  if @past.pop() is some(earlier) { (@spokes, @selected) = earlier }
+  (spokes, turns, chosen) = @past.pop() else return
+  (@spokes, @turns) = (spokes, turns)
+  @selected = chosen else @selected
 }
 
 // Returns the wobble and the hop at one spoke.

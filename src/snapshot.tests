@@ -75,8 +75,15 @@ test "advice to undo is still showing" {
 type Served = Int where 0 <= it <= 6
 
 // The longer ones snap spokes, slacken them, and get through the day.
-const moves: List<Text> = ["j", "k", "l", "h", "u", "a", "b", "?", "q", "n", "y", escape, enter]
-  + ["l".repeat(9), "h".repeat(14), "{enter}y{enter}{enter}"]
+const moves: List<Text> = ["j", "k", "l", "h", "u", "a", "b", "?", "q", "n", "y", escape, enter] + [
+  "<",
+  ">",
+  ">".repeat(20),
+  "<".repeat(40),
+  "l".repeat(9),
+  "h".repeat(14),
+  "{enter}y{enter}{enter}",
+]
 
 fn career_after(day: Day, premises: Premises, is_broke: Bool, served: Served) -> Player {
   var career = career_at(premises)
@@ -129,6 +136,21 @@ test "a snapshot that doesn't add up is refused" {
     8 => saved.selected = rim.around(saved.selected, 1)
     9 => if saved.notice is some(:hint(turn)) { saved.notice = :hint(turn.reversed()) }
     else => saved.career.earn(Int.max_value() - saved.career.savings)
+  }
+
+  expect App.resume(saved) is none
+}
+
+test "a snapshot is refused if it has a round that would snap a spoke, or that took too little time" {
+  var player = in_a_career()
+  expect player.press(enter + ">".repeat(20)).contains("That would snap")
+  var saved = player.app.snapshot() else panic("it isn't a career")
+  expect App.resume(saved) is not none
+  if each(true, false) {
+    saved.moves.push(Move { spoke: none, direction: :tighten })
+    saved.waited += 16
+  } else {
+    saved.waited -= 1
   }
 
   expect App.resume(saved) is none

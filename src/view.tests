@@ -4,6 +4,7 @@ import ./model { Model }
 import ./player { Player, at_customer, at_the_stand, down, enter, escape, left, right, up }
 import ./premises { Premises }
 import ./rim
+import ./stand { Move }
 import ./wheel { Direction, Turn }
 
 fn stand_after(keys: Str) -> Text {
@@ -165,6 +166,27 @@ test "> passes over a snapped spoke, and no round is made behind the help" {
   expect screen.contains("Tightened 15 spokes.") and screen.contains("within 3 turns")
   expect tensions(screen)[2..5] == [79, 0, 75]
   expect player.press("?<{escape}") == screen
+}
+
+test "a round can be of one spoke, and is refused when there's none" {
+  var player = at_the_stand()
+  player.make("1 +7")
+  var screen = player.press("<")
+  while screen.contains("spokes.") { screen = player.press("<") }
+  expect screen.contains("Loosened 1 spoke.")
+  expect player.press("u").contains("Undid a round of 1 spoke.")
+
+  expect player.press("<".repeat(20)).contains("There's no spoke to turn.")
+  before = player.app.job
+  expect tensions(player.press("<")).sum() == 0 and player.app.job == before
+}
+
+test "the keys for a round do nothing on other screens, or behind a box" {
+  var player = Player.new()
+  day = "{enter}{enter}y{enter}{enter}".repeat(6)
+  before = player.press(each("", day[..2], day[..3], day[..4], day, "{enter}?", "{enter}q"))
+  game = player.app
+  expect player.press(each("<", ">")) == before and player.app == game
 }
 
 test "the stand doesn't promise that a slack spoke will pull the rim" {
@@ -463,6 +485,16 @@ test "advice says how many turns to undo, for free, and undoes none itself" {
   expect player.press("ua").contains("It says to loosen spoke 15.")
 }
 
+test "advice counts a round as one turn to undo" {
+  var player = at_customer(2, 3)
+  player.make("14 +1, 15 +1, ".repeat(5) + "13 -1")
+  expect player.press("<a").contains("It says to")
+  expect player.press(">a").contains("The manual says to undo 1 turn.")
+  expect player.press("u").contains("Undid a round of 14 spokes.")
+  player.true_the_wheel()
+  expect player.press("").contains("Ready to ride.")
+}
+
 test "advice counts back through thousands of turns" {
   var player = at_customer(2, 3)
   player.make("14 +1, 15 +1, ".repeat(5) + "13 -1, 8 +1")
@@ -559,18 +591,25 @@ table Action | key: Str {
   next       | down
   tighten    | right
   loosen     | left
+  round_up   | ">"
+  round_down | "<"
   undo       | "u"
   backspace  | "\x7f"
 }
 
-fn act(edit model: Model, action: Action) {
+// Returns what the stand says of a round, or nothing for another action.
+fn act(edit model: Model, action: Action) -> Text {
   match action {
     :previous => model.selected = (model.selected + 15) % 16
     :next => model.selected = (model.selected + 1) % 16
     :tighten => model.turn(1)
     :loosen => model.turn(-1)
+    :round_up => return model.go_around(1)
+    :round_down => return model.go_around(-1)
     :undo | :backspace => model.undo()
   }
+
+  ""
 }
 
 fn mark(is_out: Bool) -> Str {
@@ -591,6 +630,10 @@ fn expect_stand(screen: Str, model: Model) {
   for at, row in rows[4..20] {
     (wobble, hop) = model.faults(at)
     expect row.starts_with(">") == (at == model.selected)
+    if model.spokes[at].condition is :free {
+      expect between(row, 7, 15).replace("·", "0").to_int() == model.turns[at]
+    }
+
     expect between(row, 16, 20) == "{model.tension(at)}{mark(model.is_unsafe(at))}"
     expect between(row, 33, 40) == fault_figure(wobble, ["L", "", "R"], model.order.tolerance)
     expect between(row, 57, 64) == fault_figure(hop, ["-", "", "+"], model.order.tolerance)
@@ -654,8 +697,11 @@ test "the screens agree with a plain model of a repair" (
 
   expect_stand(player.press(""), model)
   for (action, presses) in actions.first_items(20) {
-    for _ in 0..presses { act(edit model, action) }
-    expect_stand(player.press(action.key.repeat(presses)), model)
+    var notice = ""
+    for _ in 0..presses { notice = act(edit model, action) }
+    screen = player.press(action.key.repeat(presses))
+    expect_stand(screen, model)
+    expect screen.contains(notice)
   }
 
   expect_ride_and_takings(edit player, model)
@@ -707,7 +753,32 @@ test "advice gives the fewest undos that will do, and then trues the wheel witho
   }
 
   for turn in meddling.first_items(30) { player.make_if_safe(turn) }
+  expect_advice_to_true_it(edit player)
+}
 
+test "the same goes for a wheel that has had rounds, each of which is one undo" (
+  day: app.Day,
+  served: Served,
+  first_rounds: Presses,
+  direction: Direction,
+  meddling: List<(Move, Presses)>,
+) {
+  set_time_limit(120s)
+  var player = at_customer(day, served)
+  for _ in 0..3 * first_rounds { player.app.go_around(direction) }
+  for (move, presses) in meddling.first_items(8) {
+    for _ in 0..presses {
+      match move.turn() {
+        some(turn) => player.make_if_safe(turn)
+        none => player.app.go_around(move.direction)
+      }
+    }
+  }
+
+  expect_advice_to_true_it(edit player)
+}
+
+fn expect_advice_to_true_it(edit player: Player) {
   before = player.app.job
   advice = player.advice()
   if not before.is_ready() and not advice.contains("spoke") {
@@ -759,7 +830,7 @@ test "whatever was pressed last, the stand warns of just the turns that would sn
     player.app.move_by(1)
   }
 
-  keys = [up, down, left, right, "u", "a", "?{escape}"]
+  keys = [up, down, left, right, "u", "a", "<", ">", "?{escape}"]
   expect_warnings(edit player, "")
   for choice in choices { expect_warnings(edit player, keys[choice % keys.size]) }
 }
