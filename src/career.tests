@@ -173,3 +173,20 @@ test "the help fits the screen, and explains a career or how to start one" {
 
   expect visitor.press("?").contains("start with --career FILE")
 }
+
+test "the stand shows the keys for a round, and the help explains them and still fits" {
+  var player = if each(true, false) { in_a_career() } else { Player.new() }
+  stand = player.press(enter)
+  expect stand.contains("< > turn all") and stand.contains("\n 16  R ") and stand.contains("q quit")
+
+  help = player.press("?")
+  for part in [
+    "The aim",
+    "> tightens every free spoke, and < loosens all that have tension.",
+    "u undoes it all.",
+    "Esc closes this",
+    "──╯",
+  ] {
+    expect help.contains(part)
+  }
+}

@@ -17,6 +17,10 @@ const lessons: List<(Text, Text)> = [
     "Tightening a spoke pulls the rim to its side (L or R) and inward, and slackens its neighbors. Loosening does the reverse.",
   ),
   (
+    "A round",
+    "> tightens every free spoke, and < loosens all that have tension. Each spoke costs a turn. A round snaps none, and u undoes it all.",
+  ),
+  (
     "Wobble",
     "Where the rim leans left, tighten an R and loosen an L beside it. Using both keeps the wheel round.",
   ),
@@ -26,11 +30,11 @@ const lessons: List<(Text, Text)> = [
   ),
   (
     "Tension",
-    "On the road, a slack spoke lets the rim bend and a tight one snaps. If most are out, go all around the wheel. Above {wheel.max_tension} a spoke snaps at once, and that can't be undone.",
+    "On the road, a slack spoke lets the rim bend and a tight one snaps. If most are out, go all around the wheel with > or <. Above {wheel.max_tension} a spoke snaps at once, and that can't be undone.",
   ),
   (
     "Stuck?",
-    "Press a for advice. It keeps the customer waiting {job.hint_cost} turns. Within {shortcut.reach} turns of ready, it takes the shortest way. On a wheel that's far too tight, it says how many turns to undo, for free.",
+    "Press a for advice. It keeps the customer waiting {job.hint_cost} turns. Within {shortcut.reach} turns of ready, it takes the shortest way. On a wheel that's far too tight, it says how many times to press u, for free.",
   ),
 ]
 
@@ -60,9 +64,9 @@ fn help(edit app: App) {
   // This box covers the title line, which is where the other screens say so.
   warning = if app.is_unsaved { " · Not saved" } else { "" }
 
-  // A career's lessons take the room of the gaps.
-  (shown, gap) = if app.career is none { (lessons, 1) } else { (lessons + career_lessons, 0) }
-  ui.dialog("help", "How to true a wheel{warning}", width: :fixed(80), gap: gap, () => {
+  // With a career's lessons, this fills all 24 rows.
+  shown = if app.career is none { lessons } else { lessons + career_lessons }
+  ui.dialog("help", "How to true a wheel{warning}", width: :fixed(80), () => {
     for (topic, lesson) in shown {
       ui.row(() => {
         ui.label(topic, style: look.strong, width: :fixed(11))
@@ -70,13 +74,12 @@ fn help(edit app: App) {
       })
     }
 
-    ui.column(() => {
-      ui.label(if app.career is none { career_tip } else { "" }, style: look.faint)
-      ui.label(
-        "Esc closes this. q quits, but asks first if there's work to lose.",
-        style: look.faint,
-      )
-    })
+    if app.career is none {
+      ui.label("")
+      ui.label(career_tip, style: look.faint)
+    }
+
+    ui.label("Esc closes this. q quits, but asks first if there's work to lose.", style: look.faint)
 
     if ui.is_pressed(:enter) or ui.is_pressed(:char('?')) { app.dialog = none }
     ways_out(edit app)

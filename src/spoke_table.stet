@@ -68,6 +68,9 @@ fn draw_headings(edit frame: Frame, order: Order, has_gauges: Bool) {
   targets = ["{safe.low}-{safe.high} kgf", limit, limit]
 
   frame.put(1, 0, "Spoke   Turns", look.strong)
+
+  // The stand's line of keys has no room for these.
+  frame.put(1, 1, "< > turn all", look.faint)
   for index, column in column_starts(has_gauges) {
     frame.put(column, 0, titles[index], look.strong)
     frame.put(column, 1, targets[index], look.faint)

@@ -22,7 +22,7 @@ test "turning one spoke shows in every column, and in its neighbors' rows" {
   stand.turn(tighten(0))
   expect table_lines(stand, (80, 18))[..4] == [
     " Spoke   Turns  Tension          Wobble                  Roundness",
-    "                80-134 kgf       ±0.40 mm                ±0.40 mm",
+    " < > turn all   80-134 kgf       ±0.40 mm                ±0.40 mm",
     "> 1 L       +2  116 ↑███████▎    L 0.44!↑    ▐██│  ┊      -0.32 ↑    ┊██│  ┊",
     "  2  R       ·   96 ↓██████      L 0.35 ↑    ┊██│  ┊      -0.18 ↑    ┊ █│  ┊",
   ]
