@@ -256,6 +256,21 @@ pub fn App.turn(edit self, direction: Direction) {
 }
 
 pub fn App.go_around(edit self, direction: Direction) {
+  spec wheel = old @job.stand.wheel
+  claim @selected == old @selected
+  claim if wheel.allows_round(direction) {
+    @job.stand.wheel == wheel.after_round(direction)
+      and @job.waited == old @job.waited + wheel.round_size(direction)
+  } else {
+    identical(@job, old @job)
+  }
+
+  // It snaps no spoke, and turns none that's rusted or snapped.
+  claim every at, spoke in wheel.spokes {
+    @job.stand.wheel.spokes[at].condition == spoke.condition
+      and (spoke.condition is :free or @job.stand.turns[at] == (old @job.stand.turns)[at])
+  }
+
   before = @job.stand.wheel
   count = @job.go_around(direction) catch reason {
     @notice = :round_refused(reason)
@@ -338,4 +353,17 @@ pub fn undo_restores(app: App, direction: Direction, later: App) -> Bool {
   var undone = copy later
   undone.undo()
   undone.job.stand == before
+}
+
+// One undo takes back a whole round, and leaves the chosen spoke chosen. `later` is as above.
+pub fn undo_restores_a_round(app: App, direction: Direction, later: App) -> Bool {
+  claim result
+
+  var turned = copy app
+  turned.go_around(direction)
+  if turned.job.waited == app.job.waited or later.job.stand != turned.job.stand { return true }
+
+  var undone = copy later
+  undone.undo()
+  undone.job.stand == app.job.stand and undone.selected == later.selected
 }

@@ -5,7 +5,7 @@ import ./damage { is_cured_by }
 import ./order { Cents }
 import ./premises { Premises }
 import ./ride { Ride }
-import ./rim { Shape }
+import ./rim { Position, Shape, spoke_count }
 import ./shortcut { is_nearly_ready, wastes_nothing }
 import ./stand { Move, Stand }
 import ./wheel { Direction, Turn, Wheel }
@@ -63,6 +63,14 @@ pub fn Job.turn(edit self, turn: Turn) {
 
 // Makes a round, and returns how many spokes it turned.
 pub fn Job.go_around(edit self, direction: Direction) -> Size {
+  claim succeeds == (old @stand.wheel).allows_round(direction)
+  claim if fails { identical(self, old self) }
+  claim if succeeds {
+    @stand.wheel == (old @stand.wheel).after_round(direction)
+      and result == (old @stand.wheel).round_size(direction)
+      and @waited == old @waited + result
+  }
+
   count = @stand.go_around(direction)
   @waited += count
   count
@@ -250,6 +258,41 @@ pub fn cure_earns_fee_and_tip(customer: Customer, premises: Premises, edit rng: 
 
   receipt = job.receipt()
   job.is_ready() and receipt.pay == order.fee and receipt.tip == order.fee / 4
+}
+
+// A round comes to the same as making its turns one at a time, in any order in which none is
+// refused or snaps a spoke. An order that repeats a spoke, or has other spokes, isn't the round's.
+pub fn round_matches_its_turns(job: Job, direction: Direction, spokes: [Position]) -> Bool {
+  claim result
+
+  start = job.stand.wheel
+  var singly = copy job, is_turned = [false; spoke_count]
+  for spoke in spokes {
+    // The job depends on which spokes have been turned so far, and not on their order.
+    invariant singly.waited == job.waited + is_turned.count(is_done => is_done)
+    invariant singly.stand.wheel.bare_rim == start.bare_rim
+    invariant every at in 0..spoke_count {
+      singly.stand.wheel.spokes[at].stretch == start.stretch_after(is_turned, direction, at)
+        and singly.stand.wheel.spokes[at].condition == start.spokes[at].condition
+        and (singly.stand.wheel.spokes[at].tension() <= 160 or start.spokes[at].tension() > 160)
+    }
+
+    turn = Turn { spoke, direction }
+    if is_turned[spoke] or singly.stand.wheel.would_snap(turn) { return true }
+    singly.turn(turn) catch _ { return true }
+    is_turned[spoke] = true
+  }
+
+  if is_turned != start.spokes_in_round(direction) { return true }
+
+  // With such an order the round is allowed too, if it has a turn and the wheel was within the
+  // limit.
+  var at_once = copy job
+  _ = at_once.go_around(direction) catch _ {
+    return start.round_size(direction) == 0 or start.spokes.any(spoke => spoke.tension() > 160)
+  }
+
+  at_once.stand.wheel == singly.stand.wheel and at_once.waited == singly.waited
 }
 
 // The turns that were made, their order and the time that they took make no difference.

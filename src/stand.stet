@@ -72,6 +72,16 @@ pub fn Stand.turn(edit self, turn: Turn) {
 
 // Makes a round, and returns how many spokes it turned.
 pub fn Stand.go_around(edit self, direction: Direction) -> Size {
+  claim succeeds == (old @wheel).allows_round(direction)
+  claim if fails { identical(self, old self) }
+  claim if succeeds {
+    @wheel == (old @wheel).after_round(direction)
+      and result == (old @wheel).round_size(direction)
+      and every at, is_turned in (old @wheel).spokes_in_round(direction) {
+        @turns[at] == (old @turns)[at] + if is_turned { direction.sign } else { 0 }
+      }
+  }
+
   before = @wheel
   @wheel = before.after_round(direction)
   @turns = plus_round(@turns, before.spokes_in_round(direction), direction.sign)
@@ -80,6 +90,10 @@ pub fn Stand.go_around(edit self, direction: Direction) -> Size {
 }
 
 fn plus_round(turns: TurnCounts, is_turned: [Bool; spoke_count], amount: Int) -> TurnCounts {
+  claim every at, count in result {
+    count == turns[at] + if is_turned[at] { amount } else { 0 }
+  }
+
   var counts = turns
   for at in 0..spoke_count {
     if is_turned[at] { counts[at] += amount }
