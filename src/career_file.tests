@@ -49,10 +49,14 @@ test "a career that the first release saved still opens" {
     "19ba0118c819200301c06a46",
   ]
 
-  game = decode(codec.from_hex(hex.join("")) else panic("bad hex"))
+  contents = codec.from_hex(hex.join("")) else panic("bad hex")
+  game = decode(contents)
   expect game.career?.savings == 1000 and game.receipts.size == 1 and game.selected == 2
   expect game.job.patience - game.job.waited == 27 and game.job.stand.history.size == 1
   expect game.job.stand.wheel.tensions()[..4] == [0, 70, 99, 103]
+
+  // It's saved again as it was, so a file that was near the limit still fits.
+  expect encode(game.snapshot() else panic("it isn't a career")) == contents
 }
 
 test "a file that's too large is neither read nor written" {

@@ -8,6 +8,7 @@ import extra/tui
 import /src/app { App }
 import /src/career { Career }
 import /src/career_file
+import /src/rim { Position }
 import /src/stand { Move }
 
 // `screen` is a terminal emulator, on which the program's output is played.
@@ -50,6 +51,8 @@ fn play_without_a_career(command: exec.Command) {
   game.press("", "Day 1 ")
   game.press("\r", "Roundness")
   game.press("+", "> 1 L       +1")
+  game.press(">", "Tightened 16 spokes.")
+  game.press("<", "Loosened 16 spokes.")
   game.press("q", "Quit and lose today's work?")
   game.quit_by("y")
 }
@@ -72,18 +75,18 @@ fn kill_a_career(command: exec.Command) {
   back.quit_by("q")
 }
 
-// The file is within a few hundred turns of its limit.
-fn resume_the_largest_career(command: exec.Command) {
+// The file is within a few hundred moves of its limit. With no spoke, they're all rounds.
+fn resume_the_largest_career(command: exec.Command, path: Path, spoke: Position?) {
   var app = App.new(1, Career.new())
   app.go_on()
   var saved = app.snapshot() else panic("it isn't a career")
-  saved.waited = 262_000
-  saved.moves = List.filled_by(saved.waited, index => Move {
-    spoke: 0,
+  saved.waited = 262_000 * if spoke is none { 16 } else { 1 }
+  saved.moves = List.filled_by(262_000, index => Move {
+    spoke,
     direction: if index % 2 == 0 { :tighten } else { :loosen },
   })
 
-  _ = career_file.create("largest", saved)
+  _ = career_file.create(path, saved)
 
   var game = start(command)
   game.press("", "too late for a tip")
@@ -96,5 +99,6 @@ fn main() {
   program = settings.text("PROGRAM") else panic("PROGRAM isn't set")
   play_without_a_career("{program} 1")
   kill_a_career("{program} --career shop")
-  resume_the_largest_career("{program} --career largest")
+  resume_the_largest_career("{program} --career turns", "turns", 0)
+  resume_the_largest_career("{program} --career rounds", "rounds", none)
 }
