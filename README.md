@@ -10,13 +10,15 @@ A repair game for the terminal. Six customers bring bent bicycle wheels to your 
 It looks best at 80 by 24 or larger, and needs 47 columns to show all the figures.
 
      Spoke   Turns  Tension          Wobble                  Roundness
-                    80-134 kgf       ±0.40 mm                ±0.40 mm
+     < > turn all   80-134 kgf       ±0.40 mm                ±0.40 mm
     > 1 L       +2  116 ↑███████▎    L 0.44!↑    ▐██│  ┊      -0.32 ↑    ┊██│  ┊
       2  R       ·   96 ↓██████      L 0.35 ↑    ┊██│  ┊      -0.18 ↑    ┊ █│  ┊
 
 Clear every `!` and the wheel is ready. Where the rim leans left, tighten an R spoke and loosen an L. At a flat spot (-), loosen one of each. A spoke snaps above 160.
 
-If five turns or fewer can make the wheel ready, advice takes a shortest way. Further out, it heads for a cure that may be longer than yours. On a wheel that's far too tight, it says how many turns to undo, for free.
+On a wheel that's slack or tight all over, `>` or `<` makes a *round*: a quarter turn of every spoke that will take one. Its turns happen all at once, so only the tensions that it ends with count. It costs a turn of patience for each spoke turned, and one `u` takes it all back. A round that would snap a spoke, or turn none, is refused and costs nothing.
+
+If five single turns or fewer can make the wheel ready, advice takes a shortest way. Further out, it heads for a cure that may be longer than yours. On a wheel that's far too tight, it says how many turns to undo, for free, counting a round as one. It never suggests a round.
 
 After the ride, the settlement says where the rim was worst, and lists the spokes that snapped or went slack.
 
@@ -25,7 +27,9 @@ After the ride, the settlement says where the rim was worst, and lists the spoke
 | ↑ ↓, or k j | Chooses a spoke |
 | →, l or + | Tightens it a quarter turn |
 | ←, h or - | Loosens it a quarter turn |
-| u or Backspace | Undoes a turn |
+| > | Tightens every free spoke a quarter turn |
+| < | Loosens every free spoke that has any tension a quarter turn |
+| u or Backspace | Undoes a turn, or a whole round |
 | a | Gives advice, while the customer waits |
 | Enter | Rides the wheel, or carries on |
 | b | Buys the next premises, on a career's closing screen |
@@ -51,25 +55,26 @@ Every change is saved before it's shown. You come back to the same screen, spoke
 The game won't start, and exits with 1, if FILE can't be read or created, isn't a whole career, is being played by another game, or exists when DAY is given.
 
 ## What's proved
-- **Undo.** Undoing a turn that snapped nothing restores exactly the earlier wheel, and what could be undone before it, even if you've chosen another spoke or taken advice since.
+- **Undo.** Undoing a round, or a turn that snapped nothing, restores exactly the earlier wheel, and what could be undone before it, even if you've chosen another spoke or taken advice since.
 - **Every wheel can be trued.** At all premises, a wheel arrives with every spoke whole. Some turns of its free spokes bring it within tolerance with nothing snapped, and making them earns the whole fee and the tip.
 - **No luck.** The same rim with the same tensions gets the same ride and the same pay from a customer, however you got there.
 - **Pay.** It goes by the rim's worst wobble or hop, at the start or after any leg of the ride. A straighter ride never pays less, and only one that stays within tolerance earns the whole fee. A wheel that's ready gets no worse on the road, so it always does. The customers come in order, and each pays once, as they leave, for the wheel as it then stands.
 - **The tip.** It's a quarter of the fee if the ride stays within tolerance and the wait was within the customer's patience, whether or not the wheel was ready. Otherwise there's none.
-- **Patience.** A quarter turn costs one turn of it, and advice that names a turn costs five. Nothing else costs any, not even asking again while that advice is showing, and nothing gives any back.
-- **Advice near the end.** If a wheel needs work and has all its spokes, and five turns or fewer can make it ready with none refused and no snap, then advice names a turn. That turn leaves it one turn nearer.
+- **Patience.** A quarter turn costs one turn of it, a round one for each spoke that it turns, and advice that names a turn costs five. Nothing else costs any, not even asking again while that advice is showing, and nothing gives any back.
+- **Advice near the end.** If a wheel needs work and has all its spokes, and five single turns or fewer can make it ready with none refused and no snap, then advice names a turn. That turn leaves it one turn nearer.
 - **Savings.** They're never below zero. They go up by just the pay and tip as a customer leaves. They go down by $1.00, or to nothing if they're less, just when advice costs patience, and by the price of premises that you buy. No other action changes them.
 - **Moving up.** A purchase is of the next premises, at closing, once an evening at most, and is made whenever you ask then and have the price. Customers have the terms of the day's premises, which change only in the morning. The win records the days that the career had lasted. The figures in the table above are only tested.
 - **Resuming.** A game that's resumed has the day, career, screen, ledger and time waited of the record that it's given. Making, saving and reading that record are only tested.
 - **A turn.** Tightening a spoke pulls the rim at that spoke to its side and toward the hub, slackens each neighbor that's pulling, and leaves the other spokes alone. Loosening does the reverse. This leaves out a turn that snaps a spoke, or that takes up or lets out slack, which can move the rim the other way, or not at all (see NOTES.md).
-- **Rust and snaps.** A rusted or snapped spoke is never turned, and no turn or undo mends one. No spoke snaps on the stand at 160 or less, and the turn that advice suggests is for the spoke that it chooses, and never snaps one.
+- **A round.** It turns just the free spokes, and when loosening, just those with tension. It's made unless it would turn none, or leave a whole spoke above 160, and a refused one changes neither the stand nor the wait. It snaps no spoke. It leaves the same wheel, and costs the same patience, as its turns made one at a time in any order in which none is refused or snaps a spoke. Neither it nor its undo changes the chosen spoke.
+- **Rust and snaps.** A rusted or snapped spoke is never turned, and no turn, round or undo mends one. No spoke snaps on the stand at 160 or less, and the turn that advice suggests is for the spoke that it chooses, and never snaps one.
 
 The proofs stop at the game's actions in src/app.stet and src/snapshot.stet. They don't cover which key does what, the file, or anything that's drawn. They're about calls that return, so they don't rule out a crash.
 
 ## What's checked at run time
 - That a wheel arrives too bent to earn anything. The game draws wheels until one is.
 - That heading for the cure would true a wheel that's more than five turns from ready. If it wouldn't, the advice is to undo.
-- That a career's file has the right checksum, that its turns are ones that the stand allows, and that its counts are in range.
+- That a career's file has the right checksum, that its turns and rounds are ones that the stand allows, and that its counts are in range.
 - Overflows and indexes.
 
 ## What's only tested
@@ -82,7 +87,8 @@ The proofs stop at the game's actions in src/app.stet and src/snapshot.stet. The
 - That a change is saved before it's shown, and survives a kill or a power cut. That a failed save leaves a whole file, and that a second game is kept out, even during a save.
 - That bad files are refused and left alone, and that none crashes the game.
 - Where the settlement says the rim was worst, and its lists of spokes.
+- What the stand says of a round, and the arrows after one.
 - That the stand warns of just the turns that would snap a spoke.
 - The keys, that they can't touch a wheel during its ride, the screens, and adding up the day's takings.
 
-One test plays generated keys on the game and on a plain model (src/model.tests), and compares the figures on the screen, from the table of spokes to the pay, at all premises. In another, the model tries every way of up to five turns, and finds none shorter than advice's.
+One test plays generated keys, rounds included, on the game and on a plain model (src/model.tests), and compares the figures on the screen, from the table of spokes to the pay, at all premises. In another, the model tries every way of up to five turns, and finds none shorter than advice's.
