@@ -55,21 +55,21 @@ Every change is saved before it's shown. You come back to the same screen, spoke
 The game won't start, and exits with 1, if FILE can't be read or created, isn't a whole career, is being played by another game, or exists when DAY is given.
 
 ## What's proved
-- **Undo.** Undoing a round, or a turn that snapped nothing, restores exactly the earlier wheel, and what could be undone before it, even if you've chosen another spoke or taken advice since.
-- **Every wheel can be trued.** At all premises, a wheel arrives with every spoke whole. Some turns of its free spokes bring it within tolerance with nothing snapped, and making them earns the whole fee and the tip.
-- **No luck.** The same rim with the same tensions gets the same ride and the same pay from a customer, however you got there.
-- **Pay.** It goes by the rim's worst wobble or hop, at the start or after any leg of the ride. A straighter ride never pays less, and only one that stays within tolerance earns the whole fee. A wheel that's ready gets no worse on the road, so it always does. The customers come in order, and each pays once, as they leave, for the wheel as it then stands.
+- **Undo.** Undoing a round, or a turn that snapped nothing, restores exactly the earlier wheel, even if you've chosen another spoke or taken advice since. You can then undo whatever you could before.
+- **Every wheel can be trued.** At all premises, a wheel arrives with every spoke whole. There's a way to bring it within tolerance by turning its free spokes, which snaps nothing and earns the whole fee and the tip.
+- **No luck.** For a given customer, the same rim with the same tensions gets the same ride and the same pay, however you got there.
+- **Pay.** It goes by the rim's worst wobble or hop, at the start or after any leg of the ride. A straighter ride never pays less, and only one that stays within tolerance earns the whole fee. A wheel that the stand calls ready always earns it. The customers come in order, and each pays once, as they leave, for the wheel that you gave them.
 - **The tip.** It's a quarter of the fee if the ride stays within tolerance and the wait was within the customer's patience, whether or not the wheel was ready. Otherwise there's none.
 - **Patience.** A quarter turn costs one turn of it, a round one for each spoke that it turns, and advice that names a turn costs five. Nothing else costs any, not even asking again while that advice is showing, and nothing gives any back.
-- **Advice near the end.** If a wheel needs work and has all its spokes, and five single turns or fewer can make it ready with none refused and no snap, then advice names a turn. That turn leaves it one turn nearer.
-- **Savings.** They're never below zero. They go up by just the pay and tip as a customer leaves. They go down by $1.00, or to nothing if they're less, just when advice costs patience, and by the price of premises that you buy. No other action changes them.
-- **Moving up.** A purchase is of the next premises, at closing, once an evening at most, and is made whenever you ask then and have the price. Customers have the terms of the day's premises, which change only in the morning. The win records the days that the career had lasted. The figures in the table above are only tested.
-- **Resuming.** A game that's resumed has the day, career, screen, ledger and time waited of the record that it's given. Making, saving and reading that record are only tested.
-- **A turn.** Tightening a spoke pulls the rim at that spoke to its side and toward the hub, slackens each neighbor that's pulling, and leaves the other spokes alone. Loosening does the reverse. This leaves out a turn that snaps a spoke, or that takes up or lets out slack, which can move the rim the other way, or not at all (see NOTES.md).
-- **A round.** It turns just the free spokes, and when loosening, just those with tension. It's made unless it would turn none, or leave a whole spoke above 160, and a refused one changes neither the stand nor the wait. It snaps no spoke. It leaves the same wheel, and costs the same patience, as its turns made one at a time in any order in which none is refused or snaps a spoke. Neither it nor its undo changes the chosen spoke.
-- **Rust and snaps.** A rusted or snapped spoke is never turned, and no turn, round or undo mends one. No spoke snaps on the stand at 160 or less, and the turn that advice suggests is for the spoke that it chooses, and never snaps one.
+- **Advice.** When it names a turn, it chooses that spoke, and the turn snaps nothing. If a wheel has all its spokes and is one to five single turns from ready, with none refused and no snap, advice names a turn that leaves it one nearer. That advice trues a wheel from further out is only tested.
+- **Savings.** They're never below zero. They go up by just the pay and tip as a customer leaves. They go down by the price of premises that you buy, and by $1.00 (or all you have, if that's less) when advice costs patience. Nothing else that you do changes them.
+- **Moving up.** You can buy only the next premises, at closing, and once an evening at most. If you ask then and have the price, you get them. Customers have the terms of the day's premises, which change only in the morning. The win records the career's count of days, which goes up by one each morning. The figures in the table above are only tested, as is that a career starts on its first day with no savings.
+- **Coming back to a career.** If the game resumes, it has the day, savings, premises, screen, day's payments and time waited that it read from the file. That it saves and reads them rightly is only tested. So is that your wheel comes back as you left it, with its snaps and undos.
+- **A turn.** Tightening a spoke pulls the rim at that spoke to its side and toward the hub, slackens each neighbor that's pulling, and leaves the other spokes alone. Loosening does the reverse. This leaves out a turn that snaps a spoke. It also leaves out one that takes up or lets out slack, which can move the rim the other way, or not at all.
+- **A round.** It turns every free spoke, or when loosening, every free spoke with tension, and no others. It snaps none. It's refused only if it would turn none, or leave a whole spoke above 160, and then it changes neither the wheel nor the wait. It leaves the same wheel, and costs the same patience, as its turns made one at a time in any order in which none is refused or snaps a spoke. Neither it nor its undo changes the chosen spoke.
+- **Rust and snaps.** A rusted or snapped spoke is never turned, and no turn, round or undo mends one. No spoke snaps on the stand at 160 or less.
 
-The proofs stop at the game's actions in src/app.stet and src/snapshot.stet. They don't cover which key does what, the file, or anything that's drawn. They're about calls that return, so they don't rule out a crash.
+These proofs are about the game's actions, in src/app.stet and src/snapshot.stet. They don't cover which key does what, the file, or anything that's drawn, and they don't rule out a crash.
 
 ## What's checked at run time
 - That a wheel arrives too bent to earn anything. The game draws wheels until one is.
@@ -81,7 +81,7 @@ The proofs stop at the game's actions in src/app.stet and src/snapshot.stet. The
 - That all six wheels of all 9,999 days do arrive, and have advice as they do, at all premises.
 - How far a turn moves the tensions and the rim, that a spoke does snap above 160, what the road does to a slack or tight one, and how much of the fee a partly trued wheel earns.
 - That the number of undos in advice is the fewest that will do, and that following advice, undos included, trues any wheel that has all its spokes.
-- That the same wheel always gets the same advice.
+- That advice always names the same turn for the same wheel. The number of undos depends on how you got there.
 - That no single key but Ctrl-C loses a day that you've begun, and that no key reaches the wheel behind the question.
 - That coming back to a career changes nothing. After each generated key, a test saves and resumes the game, and compares the whole of it.
 - That a change is saved before it's shown, and survives a kill or a power cut. That a failed save leaves a whole file, and that a second game is kept out, even during a save.
