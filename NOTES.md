@@ -1,8 +1,5 @@
 # Notes
 
-## Open questions
-- Should advice to undo be worded differently when it takes back a round? For now it still says "undo 2 turns", and that's two presses of u, so a round counts as one.
-
 ## Rules that must always hold
 1. Undo gives me back exactly the wheel I had before a turn or a round, unless that turn snapped a spoke. A snap is final: neither that turn nor anything before it can be undone, though later turns and rounds can.
 2. At all premises, every wheel, as it arrives, can be brought within tolerance by turning only its free spokes, in time for the tip. That isn't promised after a snap.
@@ -27,14 +24,15 @@
 - The tip is a quarter of the fee, for a ride that stays within tolerance after a wait that's within the customer's patience.
 - Waiting costs only the tip, and is counted in turns of the wrench, not by the clock.
 - A quarter turn costs one turn of patience, a round one for each spoke that it turns, and advice five. Undo and a refused turn or round cost none, and undo gives none back.
-- Loosening a spoke tightens its neighbors, and can snap one, even a rusted one. The stand warns of any turn of the chosen spoke that would snap one, whatever else it's saying, but allows it.
+- Loosening a spoke tightens its neighbors, and can snap one, even a rusted one. The stand warns of any turn of the chosen spoke that would snap one, whatever else it's saying, but allows it, even from a held key.
 - A spoke with no tension can't be loosened further.
 - A round tightens every free spoke, or loosens every free spoke that has any tension as the key is pressed. Only the tensions that it ends with count, so it may be allowed where one of its turns alone would snap a spoke.
 - A round is refused if it would turn no spoke, or would snap any, even a rusted one that it passes over. The stand names the lowest, and gives no warning beforehand. What it says takes the place of any advice, as for a refused turn.
 - One u takes back a whole round. Neither that nor the round changes which spoke is chosen.
 - A snapped spoke holds nothing on the road, so it nearly always costs the whole fee. There's no advice for such a wheel.
-- The same wheel always gets the same advice, which is never a round. More than five turns from ready, it heads for the cure that the wheel was built with, which may not be the nearest.
+- The same wheel always gets the same advised turn, but the number of undos may differ. Advice is never a round. More than five turns from ready, it heads for the cure that the wheel was built with, which may not be the nearest.
 - That far out, advice gives a turn only if heading for the cure would true the wheel. On a wheel that's too tight for that, it gives the fewest undos after which the wheel is ready or advice names a turn. Advice that gives no turn is free, and undoes nothing itself.
+- "Undo N turns" means N presses of u, even where one takes back a round.
 - With less than $1.00 saved, the stand shows what advice would really cost beside its key, and the $1.00 rule above that, unless a warning needs the row.
 - An arrow beside a wobble or a hop says whether it got bigger (↑) or smaller (↓), whichever side it's on. There's none if its size changed by less than 0.03 mm.
 - On each leg, the ride counts the spokes that snapped, or if none did, those that went slack. One that snapped earlier counts as slack.
