@@ -1,4 +1,5 @@
 // Values that several modules' tests start from.
+import io
 import ./career { Career }
 import ./order { Order }
 import ./premises { Premises }
@@ -32,4 +33,11 @@ pub fn career_at(premises: Premises) -> Career {
   }
 
   career
+}
+
+// Writes over a file as cp does, so it's still the same file to whoever has it open.
+pub fn write_in_place(path: Path, contents: [u8]) {
+  file = io.open_to_write(path)
+  file.resize(0)
+  file.write_at(0, contents)
 }

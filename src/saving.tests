@@ -1,9 +1,13 @@
 // These tests run whole games side by side, on a simulated machine with a disk.
+import file_details
+import io
 import extra/tui
 import server/scenarios {
   HostProcess, becomes_true, main_host, read_file_bytes, start_command, write_file,
 }
+import ./fixtures { write_in_place }
 import ./main
+import ./player { down }
 
 fn screen(game: HostProcess) -> Text {
   var pane = tui.Pane.new(80, 24, 0)
@@ -137,5 +141,61 @@ test "a new career starts on DAY, beside another that's being played" with scena
     _other = start("--career other")
     quit(start("--career shop 9999"))
     expect screen(start()).contains("Day 9999 · Customer 1 of 6 · Savings $0.00")
+  })
+}
+
+const quit_question = "Quit and lose unsaved work?"
+
+test "a file that's put in my career's place is left as it is" with scenarios {
+  scenarios.run(main.main, autostart: false, () => {
+    quit(start("--career other 7"))
+    game = start()
+    press(game, "\r", "Roundness")
+    (is_career, is_moved) = (each(true, false), each(true, false))
+    if not is_career { write_file("other", "hello") }
+    other = io.read("other")
+    if is_moved { io.rename("other", "shop") } else { write_in_place("shop", other) }
+
+    press(game, down, "Not saved")
+    expect io.read("shop") == other
+    press(game, "q", quit_question)
+    game.type_text("y")
+    expect game.wait_for_exit(5s) == 0 and io.read("shop") == other
+    if is_career {
+      expect screen(start()).contains("Day 7 ")
+    } else {
+      expect_refusal("--career shop", "isn't a career")
+    }
+  })
+}
+
+fn point_link_at(target: Path) {
+  io.remove("current")
+  file_details.make_symlink(target, "current")
+}
+
+test "a link that's pointed at another career saves nothing until it's pointed back"
+    with scenarios {
+  scenarios.run(main.main, autostart: false, () => {
+    quit(start("--career one 5"))
+    quit(start("--career two 7"))
+    two = io.read("two")
+    point_link_at("one")
+    game = start("--career current")
+    press(game, "\r", "Roundness")
+
+    point_link_at("two")
+    press(game, down, "Not saved")
+    expect io.read("two") == two
+    expect_refusal("--career one", "another game is playing")
+    quit(start("--career two"))
+
+    point_link_at("one")
+    press(game, down, "> 3 L")
+    expect not screen(game).contains("Not saved")
+    quit(game)
+    back = screen(start("--career one"))
+    expect back.contains("Day 5 ") and back.contains("> 3 L") and io.read("two") == two
+    expect file_details.link_target("current") succeeds
   })
 }
