@@ -2,6 +2,7 @@ import codec
 import system { FakeDisk }
 import tasks
 import ./career { Career }
+import ./fixtures { write_in_place }
 import ./stand { Move }
 
 with Fs, Disk, FileInfo, FileControl = FakeDisk.new()
@@ -139,4 +140,70 @@ test "no other game gets in while one keeps saving" {
   )
 
   expect decode(io.read("shop")).day == 4
+}
+
+type Contents = last_save | first_save | another_career | longer | shorter | text | nothing
+
+table Name | path: Path {
+  shop     | "shop"
+  backup   | "backup"
+  spare    | "spare"
+}
+
+// What other programs do to the files while a game plays "shop".
+type Meddling =
+  | replace(Name, Contents)
+  | overwrite(Name, Contents)
+  | rename(Name, Name)
+  | link(Name)
+  | remove(Name)
+
+fn meddle(meddling: Meddling, last_save: [u8]) {
+  match meddling {
+    :replace(name, contents) => io.save(name.path, bytes_of(contents, last_save))
+    :overwrite(name, contents) => write_in_place(name.path, bytes_of(contents, last_save))
+    :rename(from, to) => if io.exists(from.path) { io.rename(from.path, to.path) }
+    :link(target) => {
+      io.remove("shop")
+      file_details.make_symlink(target.path, "shop")
+    }
+    :remove(name) => io.remove(name.path)
+  }
+}
+
+fn bytes_of(contents: Contents, last_save: [u8]) -> List<u8> {
+  match contents {
+    :last_save => last_save
+    :first_save => encode(snapshot_of(1))
+    :another_career => encode(snapshot_of(9999))
+    :longer => concat([last_save, "\n"])
+    :shorter => last_save[..last_save.size - 1]
+    :text => concat(["hello"])
+    :nothing => []
+  }
+}
+
+test "whatever is done to the files, a save replaces just my last one, or fills a gap" (
+  steps: [List<Meddling>; 6],
+) {
+  var file = create("shop", snapshot_of(1)), last_save = io.read("shop")
+  for index, meddlings in steps {
+    // A link that leads to itself stops other programs too.
+    for meddling in meddlings.first_items(3) {
+      meddle(meddling, last_save) catch io.Error { reason: :link, .. } {}
+    }
+
+    before = copy Fs.files
+    may_save = (io.read("shop") == last_save) catch e { e.reason is :missing }
+    if may_save {
+      file.save(snapshot_of(index + 2))
+      for name, contents in before { expect contents == last_save or Fs.files[name] == contents }
+      last_save = io.read("shop")
+      expect decode(last_save).day == index + 2
+      expect open("shop") fails Problem.in_use
+    } else {
+      expect file.save(snapshot_of(index + 2)) fails _
+      expect Fs.files == before
+    }
+  }
 }

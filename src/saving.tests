@@ -199,3 +199,16 @@ test "a link that's pointed at another career saves nothing until it's pointed b
     expect file_details.link_target("current") succeeds
   })
 }
+
+test "a file that arrives while a save waits for a slow disk is left as it is" with scenarios {
+  scenarios.run(main.main, autostart: false, () => {
+    game = start()
+    scenarios.set_disk_fault(:slow(2s))
+    game.type_text("\r")
+    scenarios.wait(1s)
+    write_file("shop", "hello")
+    scenarios.set_disk_fault(:ok)
+    press(game, "", "Not saved")
+    expect io.read_text("shop") == "hello"
+  })
+}
