@@ -17,6 +17,7 @@
 14. No file crashes the game, a file that's refused is left as it was, and only one game plays a career at a time.
 15. A round never snaps a spoke, and never turns a rusted or snapped one.
 16. A round leaves the same wheel, and costs the same patience, as making its turns one at a time in any order in which none is refused or snaps a spoke.
+17. A save destroys nothing but this game's own earlier save.
 
 ## Other rules
 - "Within tolerance" covers wobble and roundness at every spoke, and a range of tensions that's safe for the customer's load and road.
@@ -47,6 +48,6 @@
 - Once I've bought premises, that evening's closing screen offers nothing more, and b does nothing.
 - Money has a comma from $1,000.00 up.
 - After a save fails, the next change tries again, even if it only chooses another spoke. A career that can be read but not written opens, and its saves fail.
-- If FILE is removed or replaced during play, the next save puts this career back there, unless another game is playing what's there now.
+- A save replaces only a file that holds exactly what this game last read or wrote at FILE, and that no other game is playing. So an exact copy will do, but an older save of the same career won't. If FILE is missing, the next save puts it back, and if it's a link to nothing, where the link leads.
 - A career's file holds at most 1 MiB, which is about 250,000 turns or rounds of one wheel that haven't been undone. Past that a save fails, and a larger file isn't a career. Nor is one that's been damaged.
 - A new FILE is made before the game takes over the terminal, so it's there even if that then fails.

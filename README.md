@@ -52,6 +52,8 @@ Those terms are relative to the roadside's, with tolerances rounded down to 0.01
 
 Every change is saved before it's shown. You come back to the same screen, spoke, advice, patience and undos, except that boxes are closed and a ride resumes at its settlement. If a save fails, play goes on, and every screen says "Not saved" until a later one works.
 
+A save replaces only what this game last read or wrote in FILE. If you put anything else there during play, or point FILE's link at it, it's left as it is, and saves fail until it's gone or yours is back. The game looks just before it replaces the file, so a change in that very instant can be missed, and is then lost.
+
 The game won't start, and exits with 1, if FILE can't be read or created, isn't a whole career, is being played by another game, or exists when DAY is given.
 
 ## What's proved
@@ -85,6 +87,7 @@ These proofs are about the game's actions, in src/app.stet and src/snapshot.stet
 - That no single key but Ctrl-C loses a day that you've begun, and that no key reaches the wheel behind the question.
 - That coming back to a career changes nothing. After each generated key, a test saves and resumes the game, and compares the whole of it.
 - That a change is saved before it's shown, and survives a kill or a power cut. That a failed save leaves a whole file, and that a second game is kept out, even during a save.
+- That a save replaces nothing but this game's last one, whatever is moved, copied or linked into its place.
 - That bad files are refused and left alone, and that none crashes the game.
 - Where the settlement says the rim was worst, and its lists of spokes.
 - What the stand says of a round, and the arrows after one.

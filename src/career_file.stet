@@ -39,38 +39,54 @@ fn decode(contents: [u8]) -> App {
   App.resume(snapshot) else fail Problem.not_a_career
 }
 
-// `locked` is the file that this game last read or wrote.
-pub type CareerFile { path: Path, locked: io.File }
+// `contents` is what this game last read or wrote at `path`, and all that a save may replace.
+pub type CareerFile { path: Path, locked: io.File, contents: List<u8> }
 
 // Fails if anything has this name. The first save makes the name durable, and until then a power
 // cut has nothing to lose.
 pub fn create(path: Path, snapshot: Snapshot) -> CareerFile {
   if path.display().ends_with("/") { fail io.error(path, :is_folder) }
 
-  CareerFile { path, locked: put_in_place(path, encode(snapshot), :nothing) }
+  contents = encode(snapshot)
+  CareerFile { path, locked: put_in_place(path, contents, none), contents }
 }
 
 pub fn open(path: Path) -> (CareerFile, App) {
   claim never uses files except [files.read, lock]
 
   locked = lock(path)
-  contents = locked.read_all(max_bytes) catch io.Error { reason: :too_large, .. } {
-    fail Problem.not_a_career
-  }
-
+  contents = read_contents(locked)
   app = decode(contents)
-  (CareerFile { path, locked }, app)
+  (CareerFile { path, locked, contents }, app)
 }
 
 pub fn CareerFile.save(edit self, snapshot: Snapshot) {
   contents = encode(snapshot)
   if contents.size > max_bytes { fail io.error(@path, :too_large) }
 
-  // If the file was removed or replaced, another game may be playing what's there now.
   exists = io.stat(@path) is not none
-  if exists and not is_at(@path, @locked) { @locked = lock(@path) }
-  @locked = put_in_place(@path, contents, if exists { :writable } else { :nothing })
+  if exists {
+    fail_if_changed(@path, @contents)
+
+    // If a copy has taken the file's place, another game may be playing it.
+    if not is_at(@path, @locked) { @locked = lock(@path) }
+  }
+
+  @locked = put_in_place(@path, contents, if exists { @contents } else { none })
+  @contents = contents
   io.sync_parent(file_details.resolve_link(@path))
+}
+
+// This goes by the bytes, since a file that's written in place keeps its identity, and may keep its
+// size and time.
+fn fail_if_changed(path: Path, expected: [u8]) {
+  if read_contents(file_details.open_regular_file(path)) != expected {
+    fail io.error(path, :changed)
+  }
+}
+
+fn read_contents(file: io.File) -> List<u8> {
+  file.read_all(max_bytes) catch io.Error { reason: :too_large, .. } { fail Problem.not_a_career }
 }
 
 fn lock(path: Path) -> io.File {
@@ -97,8 +113,9 @@ fn is_at(path: Path, file: io.File) -> Bool {
   io.stat(path) is some(found) and found.is_same_file(file.stat())
 }
 
-// Returns the new file, locked. After a failure, the old one is as it was.
-fn put_in_place(path: Path, contents: [u8], overwrite: Overwrite) -> io.File {
+// Replaces only a file that holds `replaced`, or with none, no file at all. Returns the new file,
+// locked. After a failure, the old one is as it was.
+fn put_in_place(path: Path, contents: [u8], replaced: [u8]?) -> io.File {
   target = file_details.resolve_link(path)
   name = target.name() else fail io.error(path, :is_folder)
   folder = match Disk.open_to_change(:path(target)) {
@@ -106,12 +123,13 @@ fn put_in_place(path: Path, contents: [u8], overwrite: Overwrite) -> io.File {
     :failed(reason) => fail io.error(path, reason)
   }
 
+  overwrite: Overwrite = if replaced is none { :nothing } else { :writable }
   draft = match Disk.draft(folder, name.bytes, overwrite, none) {
     :ok(handle) => io.File.of(handle, path.display())
     :failed(reason) => fail io.error(path, reason)
   }
 
-  publish(draft, contents) catch e {
+  publish(draft, contents, target, replaced) catch e {
     _ = Disk.unlink(draft.handle)
     fail e
   }
@@ -119,12 +137,17 @@ fn put_in_place(path: Path, contents: [u8], overwrite: Overwrite) -> io.File {
   draft
 }
 
-fn publish(draft: io.File, contents: [u8]) {
+fn publish(draft: io.File, contents: [u8], target: Path, replaced: [u8]?) {
   lock_alone(draft)
   draft.add(contents)
   draft.sync()
+
+  // A sync can take seconds, in which the file may have changed.
+  if replaced is some(expected) { fail_if_changed(target, expected) }
   match Disk.publish(draft.handle, even_if_canceled: true, stays_open: true) {
     :done => {}
+    // A rename may be made and still report a failure. The next save has to know the file as ours.
+    _ if is_at(target, draft) => {}
     :failed(reason) => fail draft.error(reason)
     else => fail draft.error(:busy)
   }

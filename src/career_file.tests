@@ -73,9 +73,14 @@ test "a file that's too large is neither read nor written" {
 
 test "whichever step of a save fails, the career stays whole and locked, and a later save works" {
   var file = create("shop", snapshot_of(1))
-  Fs.failing_changes = [each(0..8)]
+  if each(true, false) {
+    Fs.failing_changes = [each(0..8)]
+  } else {
+    Fs.failing_calls = [each(0..40)]
+  }
+
   file.save(snapshot_of(2)) catch _ {}
-  Fs.failing_changes = []
+  (Fs.failing_changes, Fs.failing_calls) = ([], [])
   expect [1, 2].has(decode(io.read("shop")).day)
   expect open("shop") fails Problem.in_use
 
@@ -93,9 +98,9 @@ test "a power cut leaves the old career or the new, and the new if the save work
   expect day_in("shop") == 2 or (day_in("shop") == 1 and not is_saved)
 }
 
-test "a save puts back a file that was removed or replaced" {
+test "a save puts back a file that was removed, and takes over an exact copy" {
   var file = create("shop", snapshot_of(1))
-  if each(true, false) { io.remove("shop") } else { io.save("shop", encode(snapshot_of(5))) }
+  if each(true, false) { io.remove("shop") } else { io.save("shop", encode(snapshot_of(1))) }
   file.save(snapshot_of(2))
   expect decode(io.read("shop")).day == 2
   expect open("shop") fails Problem.in_use
@@ -104,9 +109,15 @@ test "a save puts back a file that was removed or replaced" {
 test "a save leaves alone another game's career that has taken the name" {
   var first = create("shop", snapshot_of(1))
   io.remove("shop")
-  _second = create("shop", snapshot_of(5))
-  expect first.save(snapshot_of(2)) fails Problem.in_use
-  expect decode(io.read("shop")).day == 5
+  day = each(1, 5)
+  _second = create("shop", snapshot_of(day))
+  if day == 1 {
+    expect first.save(snapshot_of(2)) fails Problem.in_use
+  } else {
+    expect first.save(snapshot_of(2)) fails io.Error { reason: :changed, .. }
+  }
+
+  expect decode(io.read("shop")).day == day
 }
 
 test "a career that can't be written opens for one game, and isn't saved" {
@@ -190,14 +201,19 @@ test "whatever is done to the files, a save replaces just my last one, or fills 
   for index, meddlings in steps {
     // A link that leads to itself stops other programs too.
     for meddling in meddlings.first_items(3) {
-      meddle(meddling, last_save) catch io.Error { reason: :link, .. } {}
+      meddle(meddling, last_save) catch io.Error { reason: :invalid | :denied, .. } {}
     }
 
     before = copy Fs.files
     may_save = (io.read("shop") == last_save) catch e { e.reason is :missing }
     if may_save {
       file.save(snapshot_of(index + 2))
-      for name, contents in before { expect contents == last_save or Fs.files[name] == contents }
+      for named in Name.all {
+        if before.get(named.name) is some(contents) and contents != last_save {
+          expect Fs.files[named.name] == contents
+        }
+      }
+
       last_save = io.read("shop")
       expect decode(last_save).day == index + 2
       expect open("shop") fails Problem.in_use
