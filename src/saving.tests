@@ -212,3 +212,36 @@ test "a file that arrives while a save waits for a slow disk is left as it is" w
     expect io.read_text("shop") == "hello"
   })
 }
+
+fn expect_two_turns_to_undo(arguments: Str) {
+  back = start(arguments)
+  expect screen(back).contains("> 4  R      -2   85") and screen(back).contains("within 24 turns")
+  press(back, "uu", "> 4  R       ·  101")
+}
+
+test "q puts back a file that was removed, and quits at once" with scenarios {
+  scenarios.run(main.main, autostart: false, () => {
+    game = start()
+    press(game, "\rjjjhh", "within 24 turns")
+    io.remove("shop")
+    quit(game)
+    expect_two_turns_to_undo("--career shop")
+  })
+}
+
+test "q asks if it can't put the file back, and tries again the next time" with scenarios {
+  scenarios.run(main.main, autostart: false, () => {
+    io.make_folders("d")
+    game = start("--career d/c")
+    press(game, "\rjjjhh", "within 24 turns")
+    io.remove_tree("d")
+    press(game, "q", quit_question)
+    game.type_text("n")
+    expect becomes_true(5s, () => not screen(game).contains(quit_question))
+    expect screen(game).contains("Not saved")
+
+    io.make_folders("d")
+    quit(game)
+    expect_two_turns_to_undo("--career d/c")
+  })
+}
