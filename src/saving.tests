@@ -245,3 +245,65 @@ test "q asks if it can't put the file back, and tries again the next time" with 
     expect_two_turns_to_undo("--career d/c")
   })
 }
+
+type Event =
+  | turn
+  | move
+  | advice
+  | remove_file
+  | replace_file
+  | remove_folder
+  | make_folder
+  | fill_disk
+  | free_disk
+
+fn happen(game: HostProcess, event: Event) {
+  match event {
+    :turn => game.type_text("h")
+    :move => game.type_text(down)
+    :advice => game.type_text("a")
+    :remove_file => io.remove("d/c")
+    :replace_file => if io.exists("d") { write_file("d/c", "hello") }
+    :remove_folder => io.remove_tree("d")
+    :make_folder => io.make_folders("d")
+    :fill_disk => main_host().edit_disk(disk => disk.free_bytes = 0)
+    :free_disk => main_host().edit_disk(disk => disk.free_bytes = 1_000_000)
+  }
+
+  scenarios.wait(1s)
+}
+
+test "whatever has happened, q asks only if it can't save, and otherwise loses nothing" (
+  events: List<Event>,
+  is_in_help: Bool,
+) with scenarios {
+  set_time_limit(120s)
+  scenarios.run(main.main, autostart: false, () => {
+    io.make_folders("d")
+    game = start("--career d/c")
+    press(game, "\r", "Roundness")
+    for event in events.first_items(8) { happen(game, event) }
+
+    left = screen(game).replace("Not saved", "         ")
+    is_full = main_host().edit_disk(disk => disk.free_bytes < 1000)
+    can_save = io.exists("d") and not is_full and read_file_bytes("d/c") != copy "hello".bytes
+    game.type_text(if is_in_help { "?q" } else { "q" })
+    if game.wait_for_exit(5s) is some(code) {
+      expect code == 0 and read_file_bytes("d/c") is not none
+      expect screen(start("--career d/c")) == left
+    } else {
+      expect not can_save
+      expect screen(game).contains(quit_question) and screen(game).contains("Not saved")
+    }
+  })
+}
+
+test "q needs no save while the file holds the career as it stands" with scenarios {
+  scenarios.run(main.main, autostart: false, () => {
+    game = start()
+    press(game, "\r", "Roundness")
+    main_host().edit_disk(disk => disk.free_bytes = 0)
+    if each(true, false) { press(game, "jk", "Not saved") }
+    quit(game)
+  })
+}
