@@ -10,7 +10,7 @@
 7. Tightening a spoke that's pulling draws the rim to its side and toward the hub, and slackens its neighbors. Taking up slack may move the rim the other way, or not at all.
 8. When the wheel is within five turns of ready, each advised turn leaves it one turn nearer. Only single turns that aren't refused and snap nothing count.
 9. At all premises, following advice, pressing u as many times as it says, trues any wheel that has all its spokes, and snaps none.
-10. No single key but Ctrl-C can lose a day that I've begun. In a career that's saved, q quits at once, since that loses nothing.
+10. No single key but Ctrl-C can lose a day that I've begun. q never loses a career's work without asking.
 11. Leaving a saved career and coming back changes nothing that happens next. It never takes back a snap, a wait or a ride, and nobody pays twice.
 12. My savings are exactly my pay and tips, less what I've spent, and never below zero.
 13. Every change to a career is saved before it's shown, or else the screen says "Not saved".
@@ -47,6 +47,7 @@
 - Pay and tip go into the savings at the Enter that sees the customer off, and not at the settlement.
 - Once I've bought premises, that evening's closing screen offers nothing more, and b does nothing.
 - Money has a comma from $1,000.00 up.
+- If FILE holds the career as it stands, q quits at once and writes nothing, even while the screen says "Not saved". The exception is a save that failed at its last step, and that a power cut could take back, which q makes again.
 - After a save fails, the next change tries again, even if it only chooses another spoke. A career that can be read but not written opens, and its saves fail.
 - A save replaces only a file that holds exactly what this game last read or wrote at FILE, and that no other game is playing. So an exact copy will do, but an older save of the same career won't. If FILE is missing, the next save puts it back, and if it's a link to nothing, where the link leads.
 - A career's file holds at most 1 MiB, which is about 250,000 turns or rounds of one wheel that haven't been undone. Past that a save fails, and a larger file isn't a career. Nor is one that's been damaged.

@@ -34,7 +34,7 @@ After the ride, the settlement says where the rim was worst, and lists the spoke
 | Enter | Rides the wheel, or carries on |
 | b | Buys the next premises, on a career's closing screen |
 | ? | Explains how to true a wheel |
-| q | Quits. It asks first, except at the first customer's arrival and once the stand has closed. In a career it asks only if a save has failed |
+| q | Quits. It asks first, except at the first customer's arrival and once the stand has closed. In a career it first saves, unless FILE is up to date, and asks only if that fails |
 | Ctrl-C | Quits at once |
 
 ## A career
@@ -52,7 +52,7 @@ Those terms are relative to the roadside's, with tolerances rounded down to 0.01
 
 Every change is saved before it's shown. You come back to the same screen, spoke, advice, patience and undos, except that boxes are closed and a ride resumes at its settlement. If a save fails, play goes on, and every screen says "Not saved" until a later one works.
 
-A save replaces only what this game last read or wrote in FILE. If you put anything else there during play, or point FILE's link at it, it's left as it is, and saves fail until it's gone or yours is back. The game looks just before it replaces the file, so a change in that very instant can be missed, and is then lost.
+A save replaces only what this game last read or wrote in FILE. If you put anything else there during play, or point FILE's link at it, it's left as it is, and saves fail until it's gone or yours is back. If FILE is removed, the next change or q puts it back. The game looks just before it replaces the file, so a change in that very instant can be missed, and is then lost.
 
 The game won't start, and exits with 1, if FILE can't be read or created, isn't a whole career, is being played by another game, or exists when DAY is given.
 
@@ -88,6 +88,7 @@ These proofs are about the game's actions, in src/app.stet and src/snapshot.stet
 - That coming back to a career changes nothing. After each generated key, a test saves and resumes the game, and compares the whole of it.
 - That a change is saved before it's shown, and survives a kill or a power cut. That a failed save leaves a whole file, and that a second game is kept out, even during a save.
 - That a save replaces nothing but this game's last one, whatever is moved, copied or linked into its place.
+- That q either asks first or leaves the whole career in FILE, whatever has happened to the file, its folder or the disk.
 - That bad files are refused and left alone, and that none crashes the game.
 - Where the settlement says the rim was worst, and its lists of spokes.
 - What the stand says of a round, and the arrows after one.

@@ -30,17 +30,26 @@ fn encode(snapshot: Snapshot) -> List<u8> {
 }
 
 fn decode(contents: [u8]) -> App {
+  App.resume(snapshot_in(contents)) else fail Problem.not_a_career
+}
+
+fn snapshot_in(contents: [u8]) -> Snapshot {
   if contents.is_empty() { fail Problem.empty }
   rest = contents.strip_prefix(heading) else fail Problem.not_a_career
   checksum = rest.be32(0) else fail Problem.damaged
   if checksum != crc.crc32(0, rest[4..]) { fail Problem.damaged }
 
-  snapshot = bytes.try_decode<Snapshot>(rest[4..]) else fail Problem.not_a_career
-  App.resume(snapshot) else fail Problem.not_a_career
+  bytes.try_decode<Snapshot>(rest[4..]) else fail Problem.not_a_career
 }
 
-// `contents` is what this game last read or wrote at `path`, and all that a save may replace.
-pub type CareerFile { path: Path, locked: io.File, contents: List<u8> }
+pub type CareerFile {
+  path: Path,
+  locked: io.File,
+  // What this game last read or wrote there, which is all that a save may replace.
+  contents: List<u8>,
+  // Whether a save has put its file in place, but a power cut could still take that back.
+  needs_sync: Bool = false,
+}
 
 // Fails if anything has this name. The first save makes the name durable, and until then a power
 // cut has nothing to lose.
@@ -74,7 +83,19 @@ pub fn CareerFile.save(edit self, snapshot: Snapshot) {
 
   @locked = put_in_place(@path, contents, if exists { @contents } else { none })
   @contents = contents
+  @needs_sync = true
   io.sync_parent(file_details.resolve_link(@path))
+  @needs_sync = false
+}
+
+// Saves unless the file already holds this career, so it works on one that can only be read.
+pub fn CareerFile.save_if_needed(edit self, snapshot: Snapshot) {
+  // If the file is missing or can't be read, the save puts it back or fails.
+  found: Snapshot? = snapshot_in(read_contents(file_details.open_regular_file(@path))) catch _ {
+    none
+  }
+
+  if found != snapshot or @needs_sync { @save(snapshot) }
 }
 
 // This goes by the bytes, since a file that's written in place keeps its identity, and may keep its

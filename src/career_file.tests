@@ -98,6 +98,18 @@ test "a power cut leaves the old career or the new, and the new if the save work
   expect day_in("shop") == 2 or (day_in("shop") == 1 and not is_saved)
 }
 
+test "a save that may not survive a power cut is made again, though the file holds it" {
+  var file = create("shop", snapshot_of(1))
+  file.save(snapshot_of(1))
+  Fs.failing_changes = [each(0..8)]
+  file.save(snapshot_of(2)) catch _ {}
+  Fs.failing_changes = []
+  file.save_if_needed(snapshot_of(2))
+  _ = take file
+  Disk.restart(each(0..10))
+  expect day_in("shop") == 2
+}
+
 test "a save puts back a file that was removed, and takes over an exact copy" {
   var file = create("shop", snapshot_of(1))
   if each(true, false) { io.remove("shop") } else { io.save("shop", encode(snapshot_of(1))) }
@@ -126,6 +138,7 @@ test "a career that can't be written opens for one game, and isn't saved" {
   var (file, _) = open("shop")
   expect open("shop") fails Problem.in_use
   expect file.save(snapshot_of(2)) fails io.Error { reason: :denied, .. }
+  expect file.save_if_needed(snapshot_of(1)) succeeds
 }
 
 test "a link leads to the same career, and stays a link" {

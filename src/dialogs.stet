@@ -52,15 +52,15 @@ const career_lessons: List<(Text, Text)> = [
   ("Saving", "Every change is saved. If that fails, the next one tries again."),
 ]
 
-pub fn show(edit app: App, dialog: Dialog) {
+pub fn show(edit app: App, dialog: Dialog, before_quit: fn(edit App)) {
   match dialog {
-    :help => help(edit app)
-    :confirm_ride => confirm_ride(edit app)
+    :help => help(edit app, before_quit)
+    :confirm_ride => confirm_ride(edit app, before_quit)
     :confirm_quit => confirm_quit(edit app)
   }
 }
 
-fn help(edit app: App) {
+fn help(edit app: App, before_quit: fn(edit App)) {
   // This box covers the title line, which is where the other screens say so.
   warning = if app.is_unsaved { " · Not saved" } else { "" }
 
@@ -82,18 +82,18 @@ fn help(edit app: App) {
     ui.label("Esc closes this. q quits, but asks first if there's work to lose.", style: look.faint)
 
     if ui.is_pressed(:enter) or ui.is_pressed(:char('?')) { app.dialog = none }
-    ways_out(edit app)
+    ways_out(edit app, before_quit)
   })
 }
 
 // Enter doesn't answer this, so that pressing it twice at an arrival can't lose the job.
-fn confirm_ride(edit app: App) {
+fn confirm_ride(edit app: App, before_quit: fn(edit App)) {
   ui.dialog("confirm ride", "Ride it anyway?", gap: 1, () => {
     ui.text("This wheel isn't within tolerance yet.")
     ui.label("y ride it  n keep working", style: look.faint)
     if ui.is_pressed(:char('y')) { app.start_ride() }
     if ui.is_pressed(:char('n')) { app.dialog = none }
-    ways_out(edit app)
+    ways_out(edit app, before_quit)
   })
 }
 
@@ -108,11 +108,12 @@ fn confirm_quit(edit app: App) {
 }
 
 // The question takes the place of any box that's open.
-pub fn quit_or_ask(edit app: App) {
+pub fn quit_or_ask(edit app: App, before_quit: fn(edit App)) {
+  before_quit(edit app)
   if app.has_work_to_lose() { app.dialog = :confirm_quit } else { ui.quit() }
 }
 
-fn ways_out(edit app: App) {
+fn ways_out(edit app: App, before_quit: fn(edit App)) {
   if ui.is_pressed(:escape) { app.dialog = none }
-  if ui.is_pressed(:char('q')) { quit_or_ask(edit app) }
+  if ui.is_pressed(:char('q')) { quit_or_ask(edit app, before_quit) }
 }

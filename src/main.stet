@@ -27,7 +27,7 @@ fn run_on_screen(edit app: App, edit file: CareerFile?) -> ui.Ending {
       run_career(edit app, edit open_file)
     } else {
       ui.run(edit app, (edit draft, edit provider) => with ui.View = edit provider {
-        view.show(edit draft)
+        view.show(edit draft, (edit _) => {})
       })
     }
   })
@@ -42,7 +42,11 @@ fn run_on_screen(edit app: App, edit file: CareerFile?) -> ui.Ending {
 fn run_career(edit app: App, edit file: CareerFile) -> ui.Ending {
   var last_tried = app.snapshot()
   ui.run_without_undo((edit provider) => with ui.View = edit provider {
-    view.show(edit app)
+    view.show(edit app, (edit leaving) => if leaving.snapshot() is some(snapshot) {
+      leaving.is_unsaved = false
+      file.save_if_needed(snapshot) catch _ { leaving.is_unsaved = true }
+    })
+
     if app.snapshot() is some(snapshot) and snapshot != last_tried {
       app.is_unsaved = false
       file.save(snapshot) catch _ { app.is_unsaved = true }

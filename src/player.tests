@@ -21,7 +21,10 @@ pub fn Player.new(day: app.Day = 1, size: (Int, Int) = (80, 24)) -> Player {
 // Returns the text on the screen after these keys.
 pub fn Player.press(edit self, keys: Str) -> Text {
   @session.send_keys(keys, uses_alt: false)
-  frame = @session.render((edit provider) => with ui.View = edit provider { view.show(edit @app) })
+  frame = @session.render((edit provider) => with ui.View = edit provider {
+    view.show(edit @app, (edit _) => {})
+  })
+
   frame.text()
 }
 

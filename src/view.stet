@@ -7,7 +7,8 @@ import ./look
 import ./roadside_screens
 import ./stand_screen
 
-pub fn show(edit app: App) {
+// `before_quit` is called when q is pressed, to save a career and set `is_unsaved`.
+pub fn show(edit app: App, before_quit: fn(edit App)) {
   title_line(app)
   match app.scene {
     :arrival => roadside_screens.show_arrival(app.job, app.career)
@@ -17,9 +18,9 @@ pub fn show(edit app: App) {
   }
 
   if ui.is_pressed(:enter) { app.go_on() }
-  if ui.is_pressed(:char('q')) { dialogs.quit_or_ask(edit app) }
+  if ui.is_pressed(:char('q')) { dialogs.quit_or_ask(edit app, before_quit) }
   if ui.is_pressed(:char('?')) { app.dialog = :help }
-  if app.dialog is some(dialog) { dialogs.show(edit app, dialog) }
+  if app.dialog is some(dialog) { dialogs.show(edit app, dialog, before_quit) }
 }
 
 fn title_line(app: App) {
