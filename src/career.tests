@@ -1,6 +1,6 @@
 // These tests play a career by its keys.
 import ./app { App }
-import ./player { Player, enter, in_a_career }
+import ./player { Player, down, enter, in_a_career, left }
 
 test "pay and tip go into the savings as the customer leaves" {
   var player = in_a_career()
@@ -30,6 +30,28 @@ test "advice costs a dollar whenever it costs patience" {
   player.true_the_wheel()
   screen = player.press("a")
   expect screen.contains("nothing to suggest") and screen.contains("Savings $9.00")
+}
+
+test "advice isn't paid for again after a refused round, or after coming back" {
+  var player = in_a_career()
+  _ = player.press(enter)
+  player.make("4 -3, 5 +2, 3 +1, 14 +1")
+  _ = player.press(enter.repeat(3) + "{enter}{enter}y{enter}{enter}".repeat(2))
+  advised = player.press("{enter}>>a")
+  for part in ["It says to loosen spoke 2.", "> 2  R", "Savings $9.00", "within 17 turns"] {
+    expect advised.contains(part)
+  }
+
+  expect player.press(">").contains("That would snap spoke 10.")
+  expect player.press("a") == advised
+  _ = player.press(down)
+  player = player.come_back()
+  expect player.press("a") == advised
+
+  next = player.press("{left}a")
+  for part in ["It says to loosen spoke 4.", "Savings $8.00", "within 11 turns"] {
+    expect next.contains(part)
+  }
 }
 
 test "advice to undo is free" {

@@ -427,6 +427,16 @@ test "advice that's still showing isn't charged for twice" {
   expect stand_after("a").contains("manual") and stand_after("aa") == stand_after("a")
 }
 
+test "advice is free to see again until the wheel has been turned" {
+  var player = at_the_stand()
+  for (keys, turns_left) in [("a", 21), ("ua", 21), ("{down}a", 21), ("{right}ua", 15)] {
+    screen = player.press(keys)
+    for part in ["It says to loosen spoke 4.", "> 4  R", "within {turns_left} turns"] {
+      expect screen.contains(part)
+    }
+  }
+}
+
 test "advice finishes a repair that's one turn from ready" {
   var player = at_customer(19, 3)
   player.make("1 +1, 3 -3, 5 -3, 7 -2, 8 -1, 9 -2, 11 -1")
