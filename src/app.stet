@@ -367,3 +367,30 @@ pub fn undo_restores_a_round(app: App, direction: Direction, later: App) -> Bool
   undone.undo()
   undone.job.stand == app.job.stand and undone.selected == later.selected
 }
+
+// Advice that has cost me once costs nothing when I ask again, if the stand is as it was. That
+// covers choosing another spoke, and a turn, a round or an undo that's refused.
+pub fn advice_is_paid_for_once(app: App, steps: Int, direction: Direction, attempt: Int) -> Bool {
+  claim result
+
+  var advised = copy app
+  advised.ask_for_hint()
+  if advised.job.waited == app.job.waited { return true }
+
+  var again = copy advised
+  again.move_by(steps)
+  match attempt {
+    0 => again.turn(direction)
+    1 => again.go_around(direction)
+    2 => again.undo()
+    else => {}
+  }
+
+  if again.job.stand != advised.job.stand { return true }
+
+  again.ask_for_hint()
+  again.job.waited == advised.job.waited
+    and again.career == advised.career
+    and again.notice == advised.notice
+    and again.selected == advised.selected
+}

@@ -16,6 +16,9 @@ pub data Model {
   // For each turn or round that can be undone, the spokes and turns before it, and the spoke that
   // undoing it chooses.
   past: List<(Spokes, [Int; 16], Int?)> = [],
+  savings: Int = 0,
+  // The spoke and the sign of the advice that's been paid for since the wheel last changed.
+  advice: (Int, Int)? = none,
 }
 
 pub fn Model.new(order: Order, wheel: Wheel, patience: Int) -> Model {
@@ -45,6 +48,7 @@ pub fn Model.turn(edit self, sign: Int) {
 
   @past.push((@spokes, @turns, @selected))
   @patience_left -= 1
+  @advice = none
   @turns[@selected] += sign
   for (steps, gain) in [(0, 8), (1, -2), (15, -2)] {
     at = (@selected + steps) % 16
@@ -81,6 +85,7 @@ pub fn Model.go_around(edit self, sign: Int) -> Text {
   @past.push((@spokes, @turns, none))
   (@spokes, @turns) = (spokes, turns)
   @patience_left -= count
+  @advice = none
   "{if sign > 0 { "Tightened" } else { "Loosened" }} {count} spoke{if count > 1 { "s" } else { "" }}."
 }
 
@@ -88,6 +93,20 @@ pub fn Model.undo(edit self) {
   (spokes, turns, chosen) = @past.pop() else return
   (@spokes, @turns) = (spokes, turns)
   @selected = chosen else @selected
+  @advice = none
+}
+
+// The model can't work advice out, so it's told what this wheel's would be. Returns what the stand
+// says.
+pub fn Model.take_advice(edit self, offered: (Int, Int)) -> Text {
+  if @advice is none {
+    @patience_left -= 5
+    @savings = max(0, @savings - 100)
+  }
+
+  (spoke, sign) = @advice else offered
+  (@advice, @selected) = ((spoke, sign), spoke)
+  "It says to {if sign > 0 { "tighten" } else { "loosen" }} spoke {spoke + 1}."
 }
 
 // Returns the wobble and the hop at one spoke.

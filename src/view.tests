@@ -717,6 +717,52 @@ test "the screens agree with a plain model of a repair" (
   expect_ride_and_takings(edit player, model)
 }
 
+type Interlude = act(Action) | open_help | come_back
+
+test "whatever comes between, advice costs once for each change of the wheel, as in the model" (
+  day: app.Day,
+  served: Served,
+  is_career: Bool,
+  is_tight: Bool,
+  interludes: [[Interlude?; 2]; 8],
+) {
+  set_time_limit(120s)
+  career = if is_career { some(career_at(:roadside)) } else { none }
+  var player = Player { ..Player.new(), app: App.new(day, career) }
+  _ = player.press("{enter}{enter}y{enter}{enter}".repeat(served) + enter)
+  job = player.app.job
+  var model = Model.new(job.customer.order, job.stand.wheel, job.patience)
+  model.savings = career?.savings else 0
+
+  // On a tight wheel rounds are refused, and on a new one there's nothing to undo.
+  while is_tight and model.go_around(1).starts_with("Tightened") { _ = player.press(">") }
+
+  for pair in interludes {
+    var rehearsal = copy player.app.job
+    said = match rehearsal.ask_for_hint() {
+      some(turn) => model.take_advice((turn.spoke, turn.direction.sign))
+      none => "manual"
+    }
+
+    screen = player.press("a")
+    expect_stand(screen, model)
+    expect screen.contains(said) and player.app.job.waited == job.patience - model.patience_left
+    expect (player.app.career?.savings else 0) == model.savings
+
+    for interlude in pair {
+      match interlude {
+        some(:act(action)) => {
+          _ = act(edit model, action)
+          _ = player.press(action.key)
+        }
+        some(:open_help) => _ = player.press("?{escape}")
+        some(:come_back) => if is_career { player = player.come_back() }
+        none => {}
+      }
+    }
+  }
+}
+
 // Goes straight to the game's actions, since tests make hundreds of these.
 fn Player.make_if_safe(edit self, turn: Turn) {
   if @app.job.stand.wheel.would_snap(turn) { return }
