@@ -18,6 +18,7 @@
 15. A round never snaps a spoke, and never turns a rusted or snapped one.
 16. A round leaves the same wheel, and costs the same patience, as making its turns one at a time in any order in which none is refused or snaps a spoke.
 17. A save destroys nothing but this game's own earlier save.
+18. I never pay twice for advice without changing the wheel in between.
 
 ## Other rules
 - "Within tolerance" covers wobble and roundness at every spoke, and a range of tensions that's safe for the customer's load and road.
@@ -28,7 +29,7 @@
 - Loosening a spoke tightens its neighbors, and can snap one, even a rusted one. The stand warns of any turn of the chosen spoke that would snap one, whatever else it's saying, but allows it, even from a held key.
 - A spoke with no tension can't be loosened further.
 - A round tightens every free spoke, or loosens every free spoke that has any tension as the key is pressed. Only the tensions that it ends with count, so it may be allowed where one of its turns alone would snap a spoke.
-- A round is refused if it would turn no spoke, or would snap any, even a rusted one that it passes over. The stand names the lowest, and gives no warning beforehand. What it says takes the place of any advice, as for a refused turn.
+- A round is refused if it would turn no spoke, or would snap any, even a rusted one that it passes over. The stand names the lowest, and gives no warning beforehand. What it says takes the place of any advice on the screen, as for a refused turn.
 - One u takes back a whole round. Neither that nor the round changes which spoke is chosen.
 - A snapped spoke holds nothing on the road, so it nearly always costs the whole fee. There's no advice for such a wheel.
 - The same wheel always gets the same advised turn, but the number of undos may differ. Advice is never a round. More than five turns from ready, it heads for the cure that the wheel was built with, which may not be the nearest.

@@ -20,6 +20,8 @@ On a wheel that's slack or tight all over, `>` or `<` makes a *round*: a quarter
 
 If five single turns or fewer can make the wheel ready, advice takes a shortest way. Further out, it heads for a cure that may be longer than yours. On a wheel that's far too tight, it says how many turns to undo, for free, counting a round as one. It never suggests a round.
 
+Once you've paid for advice, asking again is free until you make a turn, a round or an undo that isn't refused, or the customer leaves. It shows the same advice and chooses its spoke again, even after you come back to a career. The price beside the key doesn't change.
+
 After the ride, the settlement says where the rim was worst, and lists the spokes that snapped or went slack.
 
 | Key | What it does |
@@ -62,11 +64,12 @@ The game won't start, and exits with 1, if FILE can't be read or created, isn't 
 - **No luck.** For a given customer, the same rim with the same tensions gets the same ride and the same pay, however you got there.
 - **Pay.** It goes by the rim's worst wobble or hop, at the start or after any leg of the ride. A straighter ride never pays less, and only one that stays within tolerance earns the whole fee. A wheel that the stand calls ready always earns it. The customers come in order, and each pays once, as they leave, for the wheel that you gave them.
 - **The tip.** It's a quarter of the fee if the ride stays within tolerance and the wait was within the customer's patience, whether or not the wheel was ready. Otherwise there's none.
-- **Patience.** A quarter turn costs one turn of it, a round one for each spoke that it turns, and advice that names a turn costs five. Nothing else costs any, not even asking again while that advice is showing, and nothing gives any back.
+- **Patience.** A quarter turn costs one turn of it, a round one for each spoke that it turns, and advice that names a turn costs five, unless you've already paid for it. Nothing else costs any, and nothing gives any back.
+- **Paying once.** Advice stays paid for through choosing other spokes, and through turns, rounds and undos that are refused. Asking again then costs no patience or money, shows the same turn and chooses its spoke. After one that isn't refused, it's no longer paid for.
 - **Advice.** When it names a turn, it chooses that spoke, and the turn snaps nothing. If a wheel has all its spokes and is one to five single turns from ready, with none refused and no snap, advice names a turn that leaves it one nearer. That advice trues a wheel from further out is only tested.
 - **Savings.** They're never below zero. They go up by just the pay and tip as a customer leaves. They go down by the price of premises that you buy, and by $1.00 (or all you have, if that's less) when advice costs patience. Nothing else that you do changes them.
 - **Moving up.** You can buy only the next premises, at closing, and once an evening at most. If you ask then and have the price, you get them. Customers have the terms of the day's premises, which change only in the morning. The win records the career's count of days, which goes up by one each morning. The figures in the table above are only tested, as is that a career starts on its first day with no savings.
-- **Coming back to a career.** If the game resumes, it has the day, savings, premises, screen, day's payments and time waited that it read from the file. That it saves and reads them rightly is only tested. So is that your wheel comes back as you left it, with its snaps and undos.
+- **Coming back to a career.** If the game resumes, it has the day, savings, premises, screen, day's payments, time waited and paid advice that it read from the file. That it saves and reads them rightly is only tested. So is that your wheel comes back as you left it, with its snaps and undos.
 - **A turn.** Tightening a spoke pulls the rim at that spoke to its side and toward the hub, slackens each neighbor that's pulling, and leaves the other spokes alone. Loosening does the reverse. This leaves out a turn that snaps a spoke. It also leaves out one that takes up or lets out slack, which can move the rim the other way, or not at all.
 - **A round.** It turns every free spoke, or when loosening, every free spoke with tension, and no others. It snaps none. It's refused only if it would turn none, or leave a whole spoke above 160, and then it changes neither the wheel nor the wait. It leaves the same wheel, and costs the same patience, as its turns made one at a time in any order in which none is refused or snaps a spoke. Neither it nor its undo changes the chosen spoke.
 - **Rust and snaps.** A rusted or snapped spoke is never turned, and no turn, round or undo mends one. No spoke snaps on the stand at 160 or less.

@@ -52,6 +52,8 @@ pub type App {
   pub readonly previous_wheel: Wheel,
   // What came of the player's last action, if it's worth a word.
   pub readonly notice: Notice? = none,
+  // The advice that's been paid for since the wheel last changed, whether or not it's showing.
+  paid_advice: Turn? = none,
 }
   // The customer at the stand is the first who hasn't paid, and it closes once they all have. So
   // nobody pays twice, and nobody is skipped. They have the terms of today's premises.
@@ -77,15 +79,21 @@ pub type App {
     @job.waited == old @job.waited and @job.patience == old @job.patience
   }
 
-  // Advice on the screen is for the chosen spoke, and following it snaps nothing.
-  claim if @notice is some(:hint(turn)) {
-    turn.spoke == @selected
-      and @job.stand.wheel.refusal(turn) is none
-      and not @job.stand.wheel.would_snap(turn)
+  // Advice stays paid for until the stand changes or the customer leaves.
+  claim every method except [ask_for_hint, go_on, see_customer_off] {
+    @paid_advice == if @job.stand == old @job.stand { old @paid_advice } else { none }
+  }
+
+  // Advice on the screen has been paid for, and is for the chosen spoke.
+  claim if @notice is some(:hint(turn)) { @paid_advice == turn and turn.spoke == @selected }
+
+  // Following it snaps nothing.
+  claim if @paid_advice is some(turn) {
+    @job.stand.wheel.refusal(turn) is none and not @job.stand.wheel.would_snap(turn)
   }
 
   // Within five turns of ready, following it leaves the wheel one turn nearer.
-  claim if @notice is some(:hint(turn)) {
+  claim if @paid_advice is some(turn) {
     wastes_nothing(@job.stand.wheel, turn, @job.customer.order)
   }
 
@@ -137,6 +145,10 @@ pub fn App.has_work_to_lose(self) -> Bool {
 pub fn App.go_on(edit self) {
   // The wheel that's ridden is the one that the player left.
   claim old @scene == :ride(leg_count) or old @scene == :closing or identical(@job, old @job)
+
+  // Being asked whether to ride it loses no advice, and the next customer's has to be paid for.
+  claim if old @scene == :stand { @paid_advice == old @paid_advice }
+  claim if @scene is :arrival { @paid_advice is none }
 
   // Each customer pays once, as they leave, and for that wheel. A new day starts with nothing.
   claim if old @scene == :ride(leg_count) {
@@ -252,6 +264,7 @@ pub fn App.turn(edit self, direction: Direction) {
   }
 
   @previous_wheel = before
+  @paid_advice = none
   @notice = if @job.stand.wheel.has_snapped_since(before) { :snapped } else { none }
 }
 
@@ -278,6 +291,7 @@ pub fn App.go_around(edit self, direction: Direction) {
   }
 
   @previous_wheel = before
+  @paid_advice = none
   @notice = :round_made(direction, count)
 }
 
@@ -292,6 +306,7 @@ pub fn App.undo(edit self) {
   }
 
   @previous_wheel = before
+  @paid_advice = none
   if move.turn() is some(turn) {
     @selected = turn.spoke
     @notice = :undone(turn)
@@ -301,9 +316,9 @@ pub fn App.undo(edit self) {
 }
 
 pub fn App.ask_for_hint(edit self) {
-  // The player pays only for newly being shown a turn.
-  claim if (old @notice) is some(:hint(_)) {
-    @notice == old @notice and @job.waited == old @job.waited
+  // The player pays only for being shown a turn that they haven't paid for yet.
+  claim if (old @paid_advice) is some(turn) {
+    @notice == :hint(turn) and @job.waited == old @job.waited
   } else {
     @job.waited == old @job.waited + if @notice is some(:hint(_)) { 5 } else { 0 }
   }
@@ -323,16 +338,17 @@ pub fn App.ask_for_hint(edit self) {
     @notice is some(:hint(_))
   }
 
-  // The hint that's already showing isn't charged for again.
-  if @notice is some(:hint(_)) { return }
+  if @paid_advice is none {
+    @paid_advice = @job.ask_for_hint()
+    if @paid_advice is not none and edit @career is some(career) { career.pay_for_advice() }
+  }
 
-  turn = @job.ask_for_hint() else {
+  turn = @paid_advice else {
     is_past_advice = @job.is_ready() or @job.stand.wheel.has_lost_a_spoke()
     @notice = if is_past_advice { :no_hint } else { :undo_advised(@job.undos_needed()) }
     return
   }
 
-  if edit @career is some(career) { career.pay_for_advice() }
   @selected = turn.spoke
   @notice = :hint(turn)
 }

@@ -67,11 +67,11 @@ test "advice takes what's left of the savings, and is still given when there's n
   var player = in_a_career()
   _ = player.press("{enter}jjjhhjl")
   _ = player.ride()
-  screen = player.press("{enter}{enter}" + "aj".repeat(4))
+  screen = player.press("{enter}{enter}" + "alu".repeat(4))
   expect screen.contains("Savings $0.35") and screen.contains("a advice $0.35")
   expect screen.contains("Advice costs $1.00, or all you have if that's less.")
   for _ in 0..2 {
-    advised = player.press("ja")
+    advised = player.press("lua")
     expect advised.contains("It says to") and advised.contains("Savings $0.00")
   }
 }

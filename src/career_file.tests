@@ -2,7 +2,7 @@ import codec
 import system { FakeDisk }
 import tasks
 import ./career { Career }
-import ./fixtures { write_in_place }
+import ./fixtures { loosen, write_in_place }
 import ./stand { Move }
 
 with Fs, Disk, FileInfo, FileControl = FakeDisk.new()
@@ -56,8 +56,28 @@ test "a career that the first release saved still opens" {
   expect game.job.patience - game.job.waited == 27 and game.job.stand.history.size == 1
   expect game.job.stand.wheel.tensions()[..4] == [0, 70, 99, 103]
 
-  // It's saved again as it was, so a file that was near the limit still fits.
-  expect encode(game.snapshot() else panic("it isn't a career")) == contents
+  // It's saved again as it was, and grows only by the field `hidden_advice`, so as many moves fit.
+  again = encode(game.snapshot() else panic("it isn't a career"))
+  expect snapshot_in(again) == snapshot_in(contents) and again.size == contents.size + 3
+}
+
+test "advice that's showing in a file from before `hidden_advice` counts as paid for" {
+  hex = [
+    "547275652074686520576865656c206361726565720a45f20a6b89ac16d13d47497e597067bc67ba78b2c570",
+    "ebb002000dac281867c068771854c06877186bc068771865c068771861c068771862c068771862c01e981864",
+    "c068771861c06877185ec068771858c068771859c068771857c068771859c068771860c068771863c06877c1",
+    "704282490a07180bc0d2c7861b24e7473348cf6e508f19d301c0a98319840300e0c0a9830b6005a103631e80",
+    "50df5819ba0118c819200301c06a46",
+  ]
+
+  contents = codec.from_hex(hex.join("")) else panic("bad hex")
+  var game = decode(contents)
+  expect game.snapshot() == snapshot_in(contents)
+
+  game.move_by(1)
+  game.ask_for_hint()
+  expect game.notice == :hint(loosen(11)) and game.selected == 11
+  expect game.career?.savings == 900 and game.job.patience - game.job.waited == 32
 }
 
 test "a file that's too large is neither read nor written" {

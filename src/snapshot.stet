@@ -19,6 +19,8 @@ pub data Snapshot {
   selected: Position,
   previous_spokes: [Spoke; spoke_count],
   notice: Notice?,
+  // Advice that's been paid for, unless it's the notice.
+  hidden_advice: Turn? = none,
 }
 
 pub Snapshot is Bytes {
@@ -42,6 +44,7 @@ pub fn App.snapshot(self) -> Snapshot? {
     selected: @selected,
     previous_spokes: @previous_wheel.spokes,
     notice: @notice,
+    hidden_advice: if @notice is some(:hint(_)) { none } else { @paid_advice },
   }
 }
 
@@ -56,6 +59,11 @@ pub fn App.resume(saved: Snapshot) -> App? {
       and app.job.waited == saved.waited
   }
 
+  // Advice that was paid for still is, and no other.
+  claim if result is some(app) {
+    app.paid_advice == if saved.notice is some(:hint(turn)) { turn } else { saved.hidden_advice }
+  }
+
   if not saved.has_sound_counts() { return none }
 
   // At closing, the last customer's wheel is still on the stand.
@@ -68,9 +76,15 @@ pub fn App.resume(saved: Snapshot) -> App? {
     if not (stretch - turn_gain <= previous.stretch <= stretch + turn_gain) { return none }
   }
 
+  var paid_advice = saved.hidden_advice
   if saved.notice is some(:hint(turn)) {
+    if turn.spoke != saved.selected { return none }
+    paid_advice = turn
+  }
+
+  if paid_advice is not none {
     var rehearsal = copy job
-    if turn.spoke != saved.selected or rehearsal.ask_for_hint() != turn { return none }
+    if rehearsal.ask_for_hint() != paid_advice { return none }
   }
 
   App {
@@ -82,6 +96,7 @@ pub fn App.resume(saved: Snapshot) -> App? {
     selected: saved.selected,
     previous_wheel: Wheel { bare_rim: wheel.bare_rim, spokes: saved.previous_spokes },
     notice: saved.notice,
+    paid_advice,
   }
 }
 

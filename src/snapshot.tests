@@ -124,7 +124,7 @@ fn sample() -> Snapshot {
 test "a snapshot that doesn't add up is refused" {
   var saved = sample()
   expect App.resume(saved) is not none
-  match each(0..11) {
+  match each(0..12) {
     0 => saved.scene = :closing
     1 => saved.receipts = List.filled(each(6, 7), saved.receipts[0])
     2 => saved.receipts[0].pay = 801
@@ -135,6 +135,9 @@ test "a snapshot that doesn't add up is refused" {
     7 => saved.previous_spokes[3].stretch = each(Int.min_value(), Int.max_value())
     8 => saved.selected = rim.around(saved.selected, 1)
     9 => if saved.notice is some(:hint(turn)) { saved.notice = :hint(turn.reversed()) }
+    10 => if saved.notice is some(:hint(turn)) {
+      (saved.notice, saved.hidden_advice) = (none, turn.reversed())
+    }
     else => saved.career.earn(Int.max_value() - saved.career.savings)
   }
 
@@ -158,7 +161,7 @@ test "a snapshot is refused if it has a round that would snap a spoke, or that t
 
 test "whatever a snapshot has in it, it's refused or can be played" (
   drawn: Snapshot,
-  uses_drawn: [Bool; 8],
+  uses_drawn: [Bool; 9],
   choices: [u8; 12],
 ) {
   set_time_limit(120s)
@@ -171,6 +174,7 @@ test "whatever a snapshot has in it, it's refused or can be played" (
   if uses_drawn[5] { saved.selected = drawn.selected }
   if uses_drawn[6] { saved.previous_spokes[0] = drawn.previous_spokes[0] }
   if uses_drawn[7] { saved.notice = drawn.notice }
+  if uses_drawn[8] { saved.hidden_advice = drawn.hidden_advice }
 
   var player = Player { ..in_a_career(), app: App.resume(saved) else return }
   for choice in choices { expect player.press(moves[choice % moves.size]) succeeds }
