@@ -2,7 +2,9 @@
 import extra/term_ui as ui
 import ./app { App }
 import ./career { Career }
-import ./player { Player, enter }
+import ./fixtures { career_at }
+import ./player { Player, enter, escape }
+import ./premises { Premises }
 
 const smallest = (47, 24)
 
@@ -22,4 +24,131 @@ test "the title line is whole at 47 by 24 after a failed save" {
   screen = player.press(enter)
   expect screen.contains("Not saved")
     and screen.contains("Day 9999 · Customer 1 of 6 · Savings $0.00")
+}
+
+// Returns the numbers with their signs and marks, and the units and arrows.
+fn figures(text: Str) -> List<Text> {
+  var plain = text.replace("\n", " ")
+  for gauge in "█▉▊▋▌▍▎▏▐│┃┊".chars { plain = plain.replace("{gauge}", " ") }
+
+  plain.words().list().filter_map(word => {
+    is_figure = word.bytes.any(byte => byte.is_digit()) or ["mm", "kg", "kgf", "↑", "↓"].has(word)
+    if is_figure { some("{word.trim_chars(punctuation)}") } else { none }
+  })
+}
+
+const punctuation = ascii_set(".,")
+
+// Returns the figures in each row of the table of spokes, and all the others.
+fn read(screen: Str) -> (List<List<Text>>, List<Text>) {
+  var rows = List<List<Text>>(), others = List<Text>()
+  for line in screen.lines() {
+    if line.first_bytes(6).last_bytes(3) is " L " | "  R" {
+      rows.push(figures(line))
+    } else {
+      others.append(figures(line))
+    }
+  }
+
+  (rows, others.sorted())
+}
+
+// The same game on a screen with room to spare says what the figures are.
+fn expect_whole_figures(edit player: Player, keys: Str) {
+  screen = player.press(keys)
+  var roomy = Player { app: player.app, session: ui.Session.new((160, 60)) }
+  (all_rows, all_others) = read(roomy.press(""))
+  (rows, others) = read(screen)
+  expect others == all_others and screen.contains("Not saved") == player.app.is_unsaved
+
+  // The table may scroll.
+  expect rows.all(row => all_rows.has(row))
+  expect all_rows.is_empty() or rows.has(all_rows[player.app.selected])
+}
+
+type Columns = Int where 47 <= it <= 84
+type Rows = Int where 24 <= it <= 27
+
+// A day's pay takes the most to just under $100,000.00.
+const savings_to_try = [0, 35, 19_999, 59_999, 119_999, 9_950_000]
+
+fn career_with(premises: Premises, savings: Int) -> Career {
+  var career = career_at(premises)
+  while career.savings > 0 { career.pay_for_advice() }
+  career.earn(savings)
+  career
+}
+
+type Work = untouched | trued | meddled([u8; 4])
+
+// The longer ones snap spokes, and leave many slack or tight.
+const moves: List<Text> = ["j", "k", "l", "h", "u", "a", "<", ">"]
+  + [">".repeat(20), "<".repeat(12), "l".repeat(9), "h".repeat(14)]
+
+test "every figure of a day is whole at 47 by 24 or larger" (
+  size: (Columns, Rows),
+  day: app.Day,
+  premises: Premises?,
+  wealth: u8,
+  is_unsaved: Bool,
+  jobs: [Work; 6],
+) {
+  set_time_limit(120s)
+  career = premises.map(place => career_with(place, savings_to_try[wealth % savings_to_try.size]))
+  var player = Player { app: App.new(day, career), session: ui.Session.new(size) }
+  player.app.is_unsaved = is_unsaved and career is not none
+  is_still_unsaved = player.app.is_unsaved
+  for work in jobs {
+    player.app.is_unsaved = is_still_unsaved
+    expect_whole_figures(edit player, "")
+    expect_whole_figures(edit player, enter)
+    match work {
+      :untouched => {}
+      :trued => player.true_the_wheel()
+      :meddled(choices) => for choice in choices {
+        expect_whole_figures(edit player, moves[choice % moves.size])
+      }
+    }
+
+    expect_whole_figures(edit player, "{enter}y")
+    expect_whole_figures(edit player, enter)
+    _ = player.press(enter)
+  }
+
+  expect_whole_figures(edit player, "")
+  expect_whole_figures(edit player, "b")
+}
+
+// These fill the most rows, with the longest title.
+test "the fullest settlements and closing screens keep their figures" {
+  career = career_with(:workshop, each(119_999, 9_950_000))
+  var player = Player {
+    app: App.new(9999, career),
+    session: ui.Session.new(each(smallest, (80, 24))),
+  }
+
+  _ = player.press(enter + "<".repeat(each(0, 9, 12)) + "lllllllj".repeat(each(0, 4, 8)))
+  player.app.is_unsaved = true
+  expect_whole_figures(edit player, "{enter}y{enter}")
+
+  _ = player.press(enter + "{enter}{enter}y{enter}{enter}".repeat(5))
+  player.app.is_unsaved = true
+  expect_whole_figures(edit player, "b")
+}
+
+test "the help opens with all its figures, and every box leaves the warning whole" {
+  var player = Player {
+    app: App.new(9999, career_with(:roadside, 9_999_999)),
+    session: ui.Session.new((each(47..=80), 24)),
+  }
+
+  var roomy = Player { app: player.app, session: ui.Session.new((80, 24)) }
+  player.app.is_unsaved = true
+  expect_whole_figures(edit player, enter)
+  help = player.press("?")
+  expect Set.of(figures(help)) == Set.of(figures(roomy.press("?"))) and help.contains("Not saved")
+  for box in [enter, "q"] {
+    screen = player.press(escape + box)
+    expect screen.contains("Not saved") and screen.contains("Savings $99,999.99")
+  }
 }
