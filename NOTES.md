@@ -47,6 +47,7 @@
 - The days that a career has lasted count the first and the current one, whatever their numbers.
 - Pay and tip go into the savings at the Enter that sees the customer off, and not at the settlement.
 - Once I've bought premises, that evening's closing screen offers nothing more, and b does nothing.
+- A box covers whatever is behind it, figures included, but "Not saved" always shows. Below 80 columns the help starts with its figures, and the rest scrolls.
 - Money has a comma from $1,000.00 up.
 - If FILE holds the career as it stands, q quits at once and writes nothing, even while the screen says "Not saved". The exception is a save that failed at its last step, and that a power cut could take back, which q makes again.
 - After a save fails, the next change tries again, even if it only chooses another spoke. A career that can be read but not written opens, and its saves fail.

@@ -7,7 +7,7 @@ A repair game for the terminal. Six customers bring bent bicycle wheels to your 
     tmp/main 42    # day 42, which always brings the same wheels
     tmp/main --career my.career    # a career that's saved
 
-It looks best at 80 by 24 or larger, and needs 47 columns to show all the figures.
+It looks best at 80 by 24 or larger, and shows every figure whole down to 47 by 24, with savings of up to $99,999.99. On a narrow screen, words may be shortened or wrapped, and the table of spokes scrolls.
 
      Spoke   Turns  Tension          Wobble                  Roundness
      < > turn all   80-134 kgf       ±0.40 mm                ±0.40 mm
@@ -95,6 +95,7 @@ These proofs are about the game's actions, in src/app.stet and src/snapshot.stet
 - That bad files are refused and left alone, and that none crashes the game.
 - Where the settlement says the rim was worst, and its lists of spokes.
 - What the stand says of a round, and the arrows after one.
+- That every figure, and "Not saved", is whole at 47 by 24 or larger.
 - That the stand warns of just the turns that would snap a spoke.
 - The keys, that they can't touch a wheel during its ride, the screens, and adding up the day's takings.
 

@@ -66,7 +66,11 @@ fn help(edit app: App, before_quit: fn(edit App)) {
 
   // With a career's lessons, this fills all 24 rows.
   shown = if app.career is none { lessons } else { lessons + career_lessons }
-  ui.dialog("help", "How to true a wheel{warning}", width: :fixed(80), () => {
+  var is_narrow = false
+  ui.with_size(height: :fixed(0), (columns, _) => { is_narrow = columns < look.full_width })
+  ui.dialog("help", "How to true a wheel{warning}", width: :fixed(look.full_width), () => {
+    // On a narrow screen the lessons scroll, so their figures come first.
+    if is_narrow { summary(app) }
     for (topic, lesson) in shown {
       ui.row(() => {
         ui.label(topic, style: look.strong, width: :fixed(11))
@@ -84,6 +88,12 @@ fn help(edit app: App, before_quit: fn(edit App)) {
     if ui.is_pressed(:enter) or ui.is_pressed(:char('?')) { app.dialog = none }
     ways_out(edit app, before_quit)
   })
+}
+
+fn summary(app: App) {
+  price = if app.career is none { "" } else { " and {look.money(career.advice_price)}" }
+  ui.label("Advice costs {job.hint_cost} turns{price}.", style: look.accent)
+  ui.label("A spoke snaps above {wheel.max_tension}. PgDn scrolls.", style: look.accent)
 }
 
 // Enter doesn't answer this, so that pressing it twice at an arrival can't lose the job.

@@ -1,6 +1,9 @@
-// The styles and number formats that all the screens share.
+// The styles, sizes and number formats that all the screens share.
 import extra/tui { Style }
 import ./order { Cents }
+
+// A screen with fewer columns than this is laid out more tightly. Its figures fit down to 47.
+pub const full_width = 80
 
 pub const good = Style { color: :green }
 pub const poor = Style { color: :yellow }

@@ -15,8 +15,7 @@ import ./wheel { Wheel }
 
 const leg_time = 1s
 
-// A smaller screen leaves the picture out, to make room for the words.
-const columns_for_picture = 80
+// A shorter screen, or a narrow one, leaves the picture out to make room for the words.
 const rows_for_picture = 17
 
 pub fn show_arrival(job: Job, career: Career?) {
@@ -48,13 +47,18 @@ fn fact(name: Str, value: Str) {
 
 fn beside_picture(shape: Shape, tensions: Tensions, order: Order, children: fn()) {
   style = look.fault_style(rim.runout(shape), order.tolerance)
-  ui.with_size((columns, rows) => ui.row(gap: 1, padding: (0, 1), () => {
-    if columns >= columns_for_picture and rows >= rows_for_picture {
+  ui.with_size((columns, rows) => ui.row(gap: 1, padding: margins(columns), () => {
+    if columns >= look.full_width and rows >= rows_for_picture {
       picture.show(shape, tensions, style)
     }
 
     ui.column(width: :fill, gap: 1, children)
   }))
+}
+
+// On a narrow screen, the words that wrap need the blank rows at the top and the bottom.
+fn margins(columns: Size) -> (Size, Size) {
+  (0, if columns >= look.full_width { 1 } else { 0 })
 }
 
 pub fn show_ride(edit app: App, legs_ridden: LegsRidden) {
@@ -138,18 +142,21 @@ table parting_words(percent_paid: Int) -> Str {
 pub fn show_closing(edit app: App) {
   customers = app.customers()
   possible = customers.sum(customer => customer.order.fee + customer.order.tip())
-  ui.column(height: :fill, gap: 1, padding: (0, 1), () => {
+  ui.with_size((columns, _) => ui.column(height: :fill, gap: 1, padding: margins(columns), () => {
     is_indoors = app.career?.premises is some(:workshop | :own_shop)
     ui.text(
       "The sun goes down, and you {if is_indoors { "lock up" } else { "fold up the stand" }}."
     )
     ui.column(() => {
-      ui.label(ledger_line("Customer", ["Worst mm", "Paid", "Tip"]), style: look.strong)
+      ui.label(ledger_line("Customer", ["Worst mm", "Paid", "Tip"], columns), style: look.strong)
       for index, receipt in app.receipts {
         customer = customers[index]
         worst = receipt.worst_runout
-        line =
-          ledger_line(customer.name, [millimeters(worst), money(receipt.pay), money(receipt.tip)])
+        line = ledger_line(
+          customer.name,
+          [millimeters(worst), money(receipt.pay), money(receipt.tip)],
+          columns,
+        )
         ui.label(line, style: look.fault_style(worst, customer.order.tolerance))
       }
     })
@@ -157,7 +164,7 @@ pub fn show_closing(edit app: App) {
     ui.text("You took {money(app.takings())} of a possible {money(possible)}.", style: look.accent)
     ui.text(reputation(app.takings() * 100 / possible))
     if app.career is some(career) { prospects(career) }
-  })
+  }))
 
   buy_key = if app.career?.offer() is none { "" } else { "b buy  " }
   ui.label("{buy_key}Enter open again tomorrow  q quit", style: look.faint)
@@ -188,8 +195,9 @@ table pitch(premises: Premises) -> Str {
   :own_shop     => "The same terms as the workshop, with your name over the door."
 }
 
-fn ledger_line(name: Str, figures: [Text]) -> Text {
-  name.pad_end(23) + figures.map(figure => figure.pad_start(9)).join("")
+fn ledger_line(name: Str, figures: [Text], columns: Size) -> Text {
+  figure_width = if columns >= look.full_width { 9 } else { 8 }
+  name.pad_end(23) + figures.map(figure => figure.pad_start(figure_width)).join("")
 }
 
 table reputation(percent_taken: Int) -> Str {

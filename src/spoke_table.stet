@@ -7,8 +7,6 @@ import ./rim { Position, spoke_count }
 import ./stand { Stand }
 import ./wheel { Wheel, max_tension }
 
-// A narrower screen gets the figures without their gauges.
-const full_width = 80
 const heading_rows = 2
 
 const tension_cells = 10
@@ -23,7 +21,8 @@ const noticeable_change = 30
 
 // The arrows beside the figures compare the wheel on the stand with `previous`.
 pub fn draw(edit frame: Frame, stand: Stand, previous: Wheel, order: Order, selected: Position) {
-  has_gauges = frame.columns >= full_width
+  // A narrow screen gets the figures without their gauges.
+  has_gauges = frame.columns >= look.full_width
   draw_headings(edit frame, order, has_gauges)
 
   safe = order.route.safe_range()
@@ -52,7 +51,7 @@ pub fn draw(edit frame: Frame, stand: Stand, previous: Wheel, order: Order, sele
 }
 
 fn column_starts(has_gauges: Bool) -> [Int; 3] {
-  if has_gauges { [16, 33, 57] } else { [16, 29, 40] }
+  if has_gauges { [16, 33, 57] } else { [16, 28, 38] }
 }
 
 // On a short screen, the table scrolls to keep the selected spoke near the middle.

@@ -32,9 +32,9 @@ test "a narrow screen keeps all the figures, and names rusted and snapped spokes
   var wheel = even_wheel(100)
   wheel.spokes[0].condition = :rusted
   wheel.spokes[1].condition = :snapped
-  expect table_lines(Stand.new(wheel), (50, 18))[2..4] == [
-    "> 1 L   rusted  100          L 1.50!↑    +2.00!↑",
-    "  2  R snapped    0!↓        L 2.00!↑    +3.00!↑",
+  expect table_lines(Stand.new(wheel), (47, 18))[2..4] == [
+    "> 1 L   rusted  100         L 1.50!↑   +2.00!↑",
+    "  2  R snapped    0!↓       L 2.00!↑   +3.00!↑",
   ]
 }
 

@@ -36,9 +36,19 @@ fn title_line(app: App) {
     "Takings {look.money(app.takings())}"
   }
 
-  ui.row(gap: 1, () => {
-    ui.label("TRUE THE WHEEL", style: look.accent, width: :fill)
-    if app.is_unsaved { ui.label("Not saved", style: look.alarm) }
-    ui.label("Day {app.day} · {progress} · {money}", style: look.faint)
+  status = "Day {app.day} · {progress} · {money}"
+  warning = "Not saved"
+
+  // The name may shrink to one column. If that isn't enough, the status gets a row of its own.
+  needed = 2 + status.char_count() + if app.is_unsaved { warning.size + 1 } else { 0 }
+  ui.with_size(height: :fit, (columns, _) => {
+    is_one_row = columns >= min(needed, look.full_width)
+    ui.row(gap: 1, () => {
+      ui.label("TRUE THE WHEEL", style: look.accent, width: :fill)
+      if app.is_unsaved { ui.label(warning, style: look.alarm) }
+      if is_one_row { ui.label(status, style: look.faint) }
+    })
+
+    if not is_one_row { ui.label(status, style: look.faint) }
   })
 }
