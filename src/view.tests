@@ -30,6 +30,20 @@ test "undo puts the wheel back, and returns to the spoke" {
   expect player.press("u").contains("no turn that can be undone")
 }
 
+const ctrl_h = "\x08"
+
+test "Ctrl-H undoes a turn, but not behind the help" {
+  var player = at_the_stand()
+  turned = player.press(right)
+  expect turned.contains("> 1 L       +1  105")
+  expect player.press("?{ctrl_h}{escape}") == turned
+
+  undone = player.press(ctrl_h)
+  for part in ["Undid a quarter turn of spoke 1.", "> 1 L        ·   97", "within 25 turns"] {
+    expect undone.contains(part)
+  }
+}
+
 test "the arrows show what the last turn or undo did" {
   expect stand_after("lh").contains("> 1 L        ·   97 ↓")
   expect stand_after("llu").contains("> 1 L       +1  105 ↓")
