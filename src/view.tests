@@ -44,6 +44,16 @@ test "Ctrl-H undoes a turn, but not behind the help" {
   }
 }
 
+test "after any keys, Ctrl-H does just what Backspace does" (choices: [u8; 12]) {
+  keys = [enter, escape, down, right, left, ">", "a", "y", "?", "q"]
+  var one = at_the_stand(), other = at_the_stand()
+  for choice in choices {
+    key = keys[choice % keys.size]
+    expect one.press("{key}{key}{ctrl_h}") == other.press("{key}{key}\x7f")
+    expect one.app == other.app
+  }
+}
+
 test "the arrows show what the last turn or undo did" {
   expect stand_after("lh").contains("> 1 L        ·   97 ↓")
   expect stand_after("llu").contains("> 1 L       +1  105 ↓")
