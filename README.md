@@ -31,7 +31,7 @@ After the ride, the settlement says where the rim was worst, and lists the spoke
 | ←, h or - | Loosens it a quarter turn |
 | > | Tightens every free spoke a quarter turn |
 | < | Loosens every free spoke that has any tension a quarter turn |
-| u or Backspace | Undoes a turn, or a whole round |
+| u, Backspace or Ctrl-H | Undoes a turn, or a whole round |
 | a | Gives advice, while the customer waits |
 | Enter | Rides the wheel, or carries on |
 | b | Buys the next premises, on a career's closing screen |

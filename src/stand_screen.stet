@@ -50,7 +50,7 @@ pub fn show(edit app: App) {
   if ui.is_pressed(:left) or is_typed("h-") { app.turn(:loosen) }
   if is_typed(">") { app.go_around(:tighten) }
   if is_typed("<") { app.go_around(:loosen) }
-  if ui.is_pressed(:backspace) or is_typed("u") { app.undo() }
+  if is_backspace_pressed() or is_typed("u") { app.undo() }
   if is_typed("a") { app.ask_for_hint() }
 }
 
@@ -62,6 +62,11 @@ fn key_line(career: Career?) -> Text {
   }
 
   "↑↓ spoke  {work}  Enter ride  ? help  q quit"
+}
+
+// Some terminals send Ctrl-H for it.
+fn is_backspace_pressed() -> Bool {
+  ui.is_pressed(:backspace) or ui.is_pressed(:char('h'), mods: :ctrl)
 }
 
 fn is_typed(keys: Str) -> Bool {
