@@ -2,6 +2,8 @@
 //
 // Keep this to what only the real program shows. Test whole screens with a ui.Session.
 import exec
+import file_details
+import io
 import settings
 import tasks
 import extra/tui
@@ -75,6 +77,31 @@ fn kill_a_career(command: exec.Command) {
   back.quit_by("q")
 }
 
+// The built game's limits name just FILE, and have to follow it wherever it goes.
+fn move_a_career_about(command: exec.Command) {
+  io.make_folders("d")
+  var game = start(command)
+  game.press("", "Savings $0.00")
+  game.press("\rjjjhh", "within 24 turns")
+
+  io.save("notes", "hello")
+  io.remove("d/c")
+  file_details.make_symlink("../notes", "d/c")
+  game.press("j", "Not saved")
+  if io.read_text("notes") != "hello" { panic("a save replaced another file") }
+
+  io.remove_tree("d")
+  game.press("q", "Quit and lose unsaved work?")
+  game.press("n", "Not saved")
+  io.make_folders("d")
+  game.quit_by("q")
+
+  var back = start(command)
+  back.press("", "> 5 L")
+  back.press("\x08", "> 4  R      -1")
+  back.quit_by("q")
+}
+
 // The file is within a few hundred moves of its limit. With no spoke, they're all rounds.
 fn resume_the_largest_career(command: exec.Command, path: Path, spoke: Position?) {
   var app = App.new(1, Career.new())
@@ -99,6 +126,7 @@ fn main() {
   program = settings.text("PROGRAM") else panic("PROGRAM isn't set")
   play_without_a_career("{program} 1")
   kill_a_career("{program} --career shop")
+  move_a_career_about("{program} --career d/c")
   resume_the_largest_career("{program} --career turns", "turns", 0)
   resume_the_largest_career("{program} --career rounds", "rounds", none)
 }
