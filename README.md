@@ -99,4 +99,4 @@ These proofs are about the game's actions, in src/app.stet and src/snapshot.stet
 - That the stand warns of just the turns that would snap a spoke.
 - The keys, that they can't touch a wheel during its ride, the screens, and adding up the day's takings.
 
-One test plays generated keys, rounds included, on the game and on a plain model (src/model.tests), and compares the figures on the screen, from the table of spokes to the pay, at all premises. In another, the model tries every way of up to five turns, and finds none shorter than advice's.
+One test plays generated keys, rounds included, on the game and on a plain model (src/model.tests), and compares the figures on the screen, from the table of spokes to the pay, at all premises. A second compares what advice costs, with other keys and coming back in between. In a third, the model tries every way of up to five turns, and finds none shorter than advice's.
