@@ -54,6 +54,23 @@ test "advice isn't paid for again after a refused round, or after coming back" {
   }
 }
 
+test "advice stays paid for when I decide not to ride, but the next customer's is new" {
+  var player = in_a_career()
+  _ = player.press(enter)
+  player.make("4 -3, 5 +2, 3 +1")
+  advised = player.press(enter.repeat(4) + "a")
+  for part in ["It says to loosen spoke 12.", ">12  R", "Savings $9.00", "within 32 turns"] {
+    expect advised.contains(part)
+  }
+
+  expect player.press("{down}{enter}na") == advised
+  _ = player.ride()
+  next = player.press("{enter}{enter}a")
+  for part in ["Marta", "It says to tighten spoke 6.", "Savings $8.00", "within 53 turns"] {
+    expect next.contains(part)
+  }
+}
+
 test "advice to undo is free" {
   var player = in_a_career(2)
   for _ in 0..3 { player.serve_perfectly() }
@@ -149,6 +166,28 @@ test "seven perfect days win, whatever their numbers, and play goes on" {
   }
 
   expect player.press("").contains("At     your own shop")
+}
+
+test "each evening describes the next premises, and how I close the ones that I'm at" {
+  set_time_limit(120s)
+  var player = in_a_career()
+  expect player.play_perfect_day()
+    .contains("Double the fees, for three quarters of the tolerance and 5 turns less patience.")
+
+  player = after_days(2)
+  expect player.play_perfect_day()
+    .contains("Triple the roadside's fees, for half its tolerance and 10 turns less patience.")
+
+  _ = player.press("b{enter}")
+  _ = player.play_perfect_day()
+  fourth = player.press("b")
+  expect fourth.contains("You've bought the workshop") and fourth.contains("you fold up the stand.")
+
+  _ = player.press(enter)
+  fifth = player.play_perfect_day()
+  expect fifth.contains("you lock up.")
+  expect fifth.contains("The same terms as the workshop, with your name over the door.")
+  expect player.press("b").contains("You need $650.00 more.")
 }
 
 test "at the workshop, Ines wants half the tolerance for triple the fee" {

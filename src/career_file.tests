@@ -3,6 +3,7 @@ import system { FakeDisk }
 import tasks
 import ./career { Career }
 import ./fixtures { loosen, write_in_place }
+import ./player { enter, in_a_career }
 import ./stand { Move }
 
 with Fs, Disk, FileInfo, FileControl = FakeDisk.new()
@@ -78,6 +79,20 @@ test "advice that's showing in a file from before `hidden_advice` counts as paid
   game.ask_for_hint()
   expect game.notice == :hint(loosen(11)) and game.selected == 11
   expect game.career?.savings == 900 and game.job.patience - game.job.waited == 32
+}
+
+// A name that's saved is in the bytes, so this fails if one is changed without an `as`.
+test "a career is saved as the same bytes, with advice showing, hidden or not to be had" {
+  (keys, size, checksum) = each(
+    ("a", 194, 3_617_495_222),
+    ("aj", 191, 3_697_334_166),
+    ("{"l".repeat(12)}a", 222, 3_615_889_094),
+  )
+  var player = in_a_career()
+  player.serve_perfectly()
+  _ = player.press(enter + keys)
+  contents = encode(player.app.snapshot() else panic("it isn't a career"))
+  expect contents.size == size and crc.crc32(0, contents) == checksum
 }
 
 test "a file that's too large is neither read nor written" {

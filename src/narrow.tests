@@ -3,7 +3,7 @@ import extra/term_ui as ui
 import ./app { App }
 import ./career { Career }
 import ./fixtures { career_at }
-import ./player { Player, enter, escape }
+import ./player { Player, at_the_stand, enter, escape, in_a_career }
 import ./premises { Premises }
 
 const smallest = (47, 24)
@@ -14,8 +14,8 @@ test "the stand's limits and the ledger's tips are whole at 47 by 24" {
 
   player.make("4 -3, 5 +2, 3 +1, 14 +1")
   ledger = player.press(enter.repeat(3) + "{enter}{enter}y{enter}{enter}".repeat(5))
-  words = ledger.replace("\n", " ").words().list().join(" ")
-  expect words.contains("school 0.45 $8.00 $2.00 ") and words.contains("wrench 10.27 $0.00 $0.00 ")
+  expect words(ledger).contains("school 0.45 $8.00 $2.00 ")
+  expect words(ledger).contains("wrench 10.27 $0.00 $0.00 ")
 }
 
 test "the title line is whole at 47 by 24 after a failed save" {
@@ -24,6 +24,45 @@ test "the title line is whole at 47 by 24 after a failed save" {
   screen = player.press(enter)
   expect screen.contains("Not saved")
     and screen.contains("Day 9999 · Customer 1 of 6 · Savings $0.00")
+}
+
+test "the picture needs 80 by 19" {
+  (size, has_picture) =
+    each(((80, 24), true), ((80, 19), true), ((79, 24), false), ((80, 18), false))
+  var player = Player.new(size: size)
+  expect player.press("").contains("from the side") == has_picture
+}
+
+test "narrowing the screen takes away the gauges, and widening it puts everything back" {
+  var player = at_the_stand()
+  player.make("4 -2")
+  wide = player.press("a")
+  player.session.resize(smallest)
+  narrow = player.press("")
+  expect wide.contains("█") and not narrow.contains("█")
+  expect words(narrow).contains("It says to loosen spoke 2.") and narrow.contains("within 19 turns")
+
+  player.session.resize((80, 24))
+  expect player.press("") == wide
+}
+
+fn words(screen: Str) -> Text { screen.replace("\n", " ").words().list().join(" ") }
+
+const page_down = "\x1b[6~"
+
+test "on a narrow screen the help begins with its figures, and the rest scrolls" {
+  var player = in_a_career(), visitor = Player.new()
+  expect not player.press("?").contains("PgDn") and not visitor.press("?").contains("PgDn")
+
+  player.session.resize(smallest)
+  help = player.press("{escape}?")
+  expect help.lines()[1].contains("Advice costs 5 turns and $1.00.")
+  expect help.lines()[2].contains("A spoke snaps above 160. PgDn scrolls.")
+  expect not help.contains("Esc closes this")
+  expect player.press(page_down.repeat(2)).contains("Esc closes this")
+
+  visitor.session.resize(smallest)
+  expect visitor.press("{escape}?").lines()[1].contains("Advice costs 5 turns.")
 }
 
 // Returns the numbers with their signs and marks, and the units and arrows.

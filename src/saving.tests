@@ -246,6 +246,29 @@ test "q asks if it can't put the file back, and tries again the next time" with 
   })
 }
 
+test "q saves from inside a box, and asks only while a folder is in the file's place"
+    with scenarios {
+  scenarios.run(main.main, autostart: false, () => {
+    game = start()
+    press(game, "\rjjjhh", "within 24 turns")
+    io.remove("shop")
+    io.make_folders("shop")
+    press(game, "?", "How to true a wheel")
+    press(game, "q", quit_question)
+    expect screen(game).contains("Not saved") and not screen(game).contains("How to true a wheel")
+    expect io.list_names("shop").is_empty()
+
+    game.type_text("n")
+    io.remove("shop")
+    press(game, "\r", "Ride it anyway?")
+    quit(game)
+
+    back = screen(start())
+    expect back.contains("> 4  R      -2   85") and back.contains("within 24 turns")
+    expect not back.contains("Ride it anyway?")
+  })
+}
+
 type Event =
   | turn
   | move

@@ -82,6 +82,17 @@ test "the warning stays up beside advice, and beside an undo" {
   expect undone.contains("Careful! Tightening will snap this spoke.")
 }
 
+test "the stand counts the faults, and describes the chosen spoke" {
+  var player = at_the_stand()
+  expect player.press("").contains("Still out of tolerance (!): 7 in wobble.")
+  expect player.press(down).contains("Tightening this spoke pulls the rim right and inward (-).")
+
+  player.make("4 +8")
+  screen = player.press(down + up)
+  expect screen.contains("This spoke has snapped. The rim will bend here on the road.")
+  expect screen.contains("(!): 1 in tension, 1 in wobble, 16 in roundness.")
+}
+
 test "a rusted spoke won't budge, and trying it takes no time" {
   var player = Player.new()
   _ = player.press("{enter}{enter}y{enter}{enter}{enter}")
@@ -581,6 +592,26 @@ test "a half-done repair shows its runout and part of the fee, with no tip" {
   }
 }
 
+test "what Nell says and pays goes by how straight her wheel stays" {
+  (turns, words, paid) = each(
+    ("1 +0", "I'll walk, thanks.", "$0.00 of $8.00"),
+    ("4 -1", "I think I've lost a filling.", "$1.28 of $8.00"),
+    ("4 -3, 5 +1", "There's still a little tick, but it'll get me there.", "$5.74 of $8.00"),
+  )
+  var player = at_the_stand()
+  player.make(turns)
+  expect beside_picture(player.ride()).contains("“{words}” Paid {paid}")
+}
+
+test "a wheel that's just at the tolerance is ready, and earns the fee and the tip" {
+  var player = at_the_stand()
+  player.make("4 -3, 5 +2, 3 +1")
+  expect player.press("").contains("Ready to ride.")
+  screen = player.ride()
+  expect beside_picture(screen).contains("it was 0.50 mm out, and 0.50 was allowed.")
+  expect screen.contains("Paid $8.00 of $8.00, and $2.00 tip\n")
+}
+
 test "the ledger has each customer's runout, pay and tip" {
   var player = at_the_stand()
   _ = player.press("jjjhhjl")
@@ -601,6 +632,28 @@ test "the ledger has each customer's runout, pay and tip" {
     "",
     "You took $19.35 of a possible $150.00.",
   ]
+}
+
+test "my reputation goes by my share of what the day could have paid" {
+  (perfect, takings, reputation) = each(
+    ((0, 1), "$25.00", "The bus company sends its thanks."),
+    ((0, 2), "$45.00", "You can follow your customers by their wavy tracks."),
+    ((0, 4), "$100.00", "An honest day's work. Most of them will get home."),
+    ((1, 5), "$140.00", "Word is getting around: there's a real wheelwright on this road."),
+  )
+  (first, last) = perfect
+  var player = Player.new()
+  for index in 0..6 {
+    if first <= index <= last {
+      player.serve_perfectly()
+    } else {
+      _ = player.press("{enter}{enter}y{enter}{enter}")
+    }
+  }
+
+  screen = player.press("")
+  expect screen.contains("You took {takings} of a possible $150.00.")
+    and screen.contains(reputation)
 }
 
 test "a perfect day takes all that's possible" {
