@@ -42,8 +42,6 @@ pub type App {
   pub readonly career: Career?,
   pub readonly scene: Scene = :arrival,
   pub dialog: Dialog? = none,
-  // Whether a career's last save failed.
-  pub is_unsaved: Bool = false,
   // One for each customer who has left.
   pub readonly receipts: List<Payment> = [],
   pub readonly job: Job,
@@ -130,16 +128,6 @@ pub fn App.customers(self) -> List<Customer> {
 pub fn App.takings(self) -> Cents { @receipts.sum(receipt => receipt.pay + receipt.tip) }
 
 spec fn savings_in(career: Career?) -> Int { career?.savings else 0 }
-
-pub fn App.has_work_to_lose(self) -> Bool {
-  if @career is not none { return @is_unsaved }
-
-  match @scene {
-    :arrival => not @receipts.is_empty()
-    :stand | :ride(_) => true
-    :closing => false
-  }
-}
 
 // Goes on to the next scene. During a ride, it skips to the end.
 pub fn App.go_on(edit self) {

@@ -52,42 +52,58 @@ const career_lessons: List<(Text, Text)> = [
   ("Saving", "Every change is saved. If that fails, the next one tries again."),
 ]
 
-pub fn show(edit app: App, dialog: Dialog, before_quit: fn(edit App)) {
-  match dialog {
-    :help => help(edit app, before_quit)
-    :confirm_ride => confirm_ride(edit app, before_quit)
-    :confirm_quit => confirm_quit(edit app)
+const question_width = 50
+
+// Returns whether q was pressed. While a box is open, it takes all the keys.
+pub fn show(edit app: App, dialog: Dialog, is_unsaved: Bool) -> Bool {
+  // The help covers the title line, which is where the other screens say so.
+  warning = if is_unsaved { " · Not saved" } else { "" }
+  work = if app.career is none { "today's" } else { "unsaved" }
+  (title, width, gap): (Text, Size, Size) = match dialog {
+    :help => ("How to true a wheel{warning}", look.full_width, 0)
+    :confirm_ride => ("Ride it anyway?", question_width, 1)
+    :confirm_quit => ("Quit and lose {work} work?", question_width, 0)
   }
+
+  var is_narrow = false, is_quit_pressed = false
+  if dialog is :help {
+    ui.with_size(height: :fixed(0), (columns, _) => { is_narrow = columns < look.full_width })
+  }
+
+  ui.dialog(dialog.name, title, width: :fixed(width), gap: gap, () => {
+    match dialog {
+      :help => help(edit app, is_narrow)
+      :confirm_ride => confirm_ride(edit app)
+      :confirm_quit => confirm_quit(edit app)
+    }
+
+    if ui.is_pressed(:escape) { app.dialog = none }
+    is_quit_pressed = dialog is not :confirm_quit and ui.is_pressed(:char('q'))
+  })
+
+  is_quit_pressed
 }
 
-fn help(edit app: App, before_quit: fn(edit App)) {
-  // This box covers the title line, which is where the other screens say so.
-  warning = if app.is_unsaved { " · Not saved" } else { "" }
+fn help(edit app: App, is_narrow: Bool) {
+  // On a narrow screen the lessons scroll, so their figures come first.
+  if is_narrow { summary(app) }
 
   // With a career's lessons, this fills all 24 rows.
   shown = if app.career is none { lessons } else { lessons + career_lessons }
-  var is_narrow = false
-  ui.with_size(height: :fixed(0), (columns, _) => { is_narrow = columns < look.full_width })
-  ui.dialog("help", "How to true a wheel{warning}", width: :fixed(look.full_width), () => {
-    // On a narrow screen the lessons scroll, so their figures come first.
-    if is_narrow { summary(app) }
-    for (topic, lesson) in shown {
-      ui.row(() => {
-        ui.label(topic, style: look.strong, width: :fixed(11))
-        ui.text(lesson, width: :fill)
-      })
-    }
+  for (topic, lesson) in shown {
+    ui.row(() => {
+      ui.label(topic, style: look.strong, width: :fixed(11))
+      ui.text(lesson, width: :fill)
+    })
+  }
 
-    if app.career is none {
-      ui.label("")
-      ui.label(career_tip, style: look.faint)
-    }
+  if app.career is none {
+    ui.label("")
+    ui.label(career_tip, style: look.faint)
+  }
 
-    ui.label("Esc closes this. q quits, but asks first if there's work to lose.", style: look.faint)
-
-    if ui.is_pressed(:enter) or ui.is_pressed(:char('?')) { app.dialog = none }
-    ways_out(edit app, before_quit)
-  })
+  ui.label("Esc closes this. q quits, but asks first if there's work to lose.", style: look.faint)
+  if ui.is_pressed(:enter) or ui.is_pressed(:char('?')) { app.dialog = none }
 }
 
 fn summary(app: App) {
@@ -97,33 +113,16 @@ fn summary(app: App) {
 }
 
 // Enter doesn't answer this, so that pressing it twice at an arrival can't lose the job.
-fn confirm_ride(edit app: App, before_quit: fn(edit App)) {
-  ui.dialog("confirm ride", "Ride it anyway?", gap: 1, () => {
-    ui.text("This wheel isn't within tolerance yet.")
-    ui.label("y ride it  n keep working", style: look.faint)
-    if ui.is_pressed(:char('y')) { app.start_ride() }
-    if ui.is_pressed(:char('n')) { app.dialog = none }
-    ways_out(edit app, before_quit)
-  })
+fn confirm_ride(edit app: App) {
+  ui.text("This wheel isn't within tolerance yet.")
+  ui.label("y ride it  n keep working", style: look.faint)
+  if ui.is_pressed(:char('y')) { app.start_ride() }
+  if ui.is_pressed(:char('n')) { app.dialog = none }
 }
 
 // Neither Enter nor q answers this, so that a key that's pressed twice can't lose the day.
 fn confirm_quit(edit app: App) {
-  work = if app.career is none { "today's" } else { "unsaved" }
-  ui.dialog("confirm quit", "Quit and lose {work} work?", () => {
-    ui.label("y quit  n go back", style: look.faint)
-    if ui.is_pressed(:char('y')) { ui.quit() }
-    if ui.is_pressed(:char('n')) or ui.is_pressed(:escape) { app.dialog = none }
-  })
-}
-
-// The question takes the place of any box that's open.
-pub fn quit_or_ask(edit app: App, before_quit: fn(edit App)) {
-  before_quit(edit app)
-  if app.has_work_to_lose() { app.dialog = :confirm_quit } else { ui.quit() }
-}
-
-fn ways_out(edit app: App, before_quit: fn(edit App)) {
-  if ui.is_pressed(:escape) { app.dialog = none }
-  if ui.is_pressed(:char('q')) { quit_or_ask(edit app, before_quit) }
+  ui.label("y quit  n go back", style: look.faint)
+  if ui.is_pressed(:char('y')) { ui.quit() }
+  if ui.is_pressed(:char('n')) { app.dialog = none }
 }

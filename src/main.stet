@@ -7,7 +7,8 @@ import extra/term_ui as ui
 import ./app { App, Day, last_day }
 import ./career { Career }
 import ./career_file { CareerFile, Problem }
-import ./view
+import ./play
+import ./saving { Saver }
 
 // True bent bicycle wheels at a roadside stand, a quarter turn at a time.
 data Options {
@@ -20,14 +21,17 @@ Options is cli.Cli { day as "DAY", career as "--career FILE" }
 // How long the program has to finish after a signal such as SIGTERM.
 const time_to_stop = 5s
 
-// Takes over the terminal, runs the view until it ends, and then puts the terminal back.
-fn run_on_screen(edit app: App, edit file: CareerFile?) -> ui.Ending {
+// Takes over the terminal, runs the game until it ends, and then puts the terminal back.
+fn run_on_screen(edit app: App, edit saver: Saver?) -> ui.Ending {
   (ending, received) = terminal.full_screen(time_to_stop, screen => with ScreenIo = screen.io() {
-    if edit file is some(open_file) {
-      run_career(edit app, edit open_file)
+    if edit saver is some(career_saver) {
+      // `ui.run` would have to copy the file along with the game.
+      ui.run_without_undo((edit provider) => with ui.View = edit provider {
+        play.with_saving(edit app, edit career_saver)
+      })
     } else {
       ui.run(edit app, (edit draft, edit provider) => with ui.View = edit provider {
-        view.show(edit draft, (edit _) => {})
+        play.without_saving(edit draft)
       })
     }
   })
@@ -35,24 +39,6 @@ fn run_on_screen(edit app: App, edit file: CareerFile?) -> ui.Ending {
   // If a signal stopped the program, it exits by that signal once main has returned.
   if received is some(signal) { Signals.exit_with_signal(signal) }
   ending
-}
-
-// The view runs again after a pass that handles a key, and only its last pass is painted. So a
-// change is saved before it's shown. `ui.run` would have to copy the file along with the game.
-fn run_career(edit app: App, edit file: CareerFile) -> ui.Ending {
-  var last_tried = app.snapshot()
-  ui.run_without_undo((edit provider) => with ui.View = edit provider {
-    view.show(edit app, (edit leaving) => if leaving.snapshot() is some(snapshot) {
-      leaving.is_unsaved = false
-      file.save_if_needed(snapshot) catch _ { leaving.is_unsaved = true }
-    })
-
-    if app.snapshot() is some(snapshot) and snapshot != last_tried {
-      app.is_unsaved = false
-      file.save(snapshot) catch _ { app.is_unsaved = true }
-      last_tried = snapshot
-    }
-  })
 }
 
 fn start_career(path: Path, day: Day?) -> (CareerFile, App) {
@@ -67,20 +53,20 @@ fn start_career(path: Path, day: Day?) -> (CareerFile, App) {
 
 pub fn main() -> u8 {
   options = cli.read<Options>("true-the-wheel") catch e { return cli.report(e) }
-  var (file, app): (CareerFile?, App) = if options.career is some(career) {
-    (opened, resumed) = start_career(career.path(), options.day) catch e {
+  var (saver, app): (Saver?, App) = if options.career is some(career) {
+    (file, resumed) = start_career(career.path(), options.day) catch e {
       return match e {
         Problem(problem) => io.report(1, "true-the-wheel: {career}: {problem.message}")
         io.Error(reason) => io.report(1, "true-the-wheel: {reason}")
       }
     }
 
-    (opened, resumed)
+    (Saver.new(file, resumed), resumed)
   } else {
     (none, App.new(options.day else (1 + Random.below(last_day))))
   }
 
-  ending = run_on_screen(edit app, edit file) catch e {
+  ending = run_on_screen(edit app, edit saver) catch e {
     return io.report(1, "true-the-wheel: can't use the terminal: {e}")
   }
 

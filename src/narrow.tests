@@ -20,7 +20,7 @@ test "the stand's limits and the ledger's tips are whole at 47 by 24" {
 
 test "the title line is whole at 47 by 24 after a failed save" {
   var player = Player { app: App.new(9999, Career.new()), session: ui.Session.new(smallest) }
-  player.app.is_unsaved = true
+  player.is_unsaved = true
   screen = player.press(enter)
   expect screen.contains("Not saved")
     and screen.contains("Day 9999 · Customer 1 of 6 · Savings $0.00")
@@ -98,7 +98,7 @@ fn expect_whole_figures(edit player: Player, keys: Str) {
   var roomy = Player { app: player.app, session: ui.Session.new((160, 60)) }
   (all_rows, all_others) = read(roomy.press(""))
   (rows, others) = read(screen)
-  expect others == all_others and screen.contains("Not saved") == player.app.is_unsaved
+  expect others == all_others and screen.contains("Not saved") == player.is_unsaved
 
   // The table may scroll.
   expect rows.all(row => all_rows.has(row))
@@ -135,10 +135,8 @@ test "every figure of a day is whole at 47 by 24 or larger" (
   set_time_limit(120s)
   career = premises.map(place => career_with(place, savings_to_try[wealth % savings_to_try.size]))
   var player = Player { app: App.new(day, career), session: ui.Session.new(size) }
-  player.app.is_unsaved = is_unsaved and career is not none
-  is_still_unsaved = player.app.is_unsaved
+  player.is_unsaved = is_unsaved and career is not none
   for work in jobs {
-    player.app.is_unsaved = is_still_unsaved
     expect_whole_figures(edit player, "")
     expect_whole_figures(edit player, enter)
     match work {
@@ -167,11 +165,10 @@ test "the fullest settlements and closing screens keep their figures" {
   }
 
   _ = player.press(enter + "<".repeat(each(0, 9, 12)) + "lllllllj".repeat(each(0, 4, 8)))
-  player.app.is_unsaved = true
+  player.is_unsaved = true
   expect_whole_figures(edit player, "{enter}y{enter}")
 
   _ = player.press(enter + "{enter}{enter}y{enter}{enter}".repeat(5))
-  player.app.is_unsaved = true
   expect_whole_figures(edit player, "b")
 }
 
@@ -182,7 +179,7 @@ test "the help opens with all its figures, and every box leaves the warning whol
   }
 
   var roomy = Player { app: player.app, session: ui.Session.new((80, 24)) }
-  player.app.is_unsaved = true
+  player.is_unsaved = true
   expect_whole_figures(edit player, enter)
   help = player.press("?")
   expect Set.of(figures(help)) == Set.of(figures(roomy.press("?"))) and help.contains("Not saved")

@@ -3,7 +3,7 @@ import bytes
 import extra/term_ui as ui
 import ./app { App, Snapshot }
 import ./career { Career }
-import ./view
+import ./play
 
 pub const enter = "\r"
 pub const escape = "\x1b"
@@ -12,7 +12,8 @@ pub const down = "\x1b[B"
 pub const right = "\x1b[C"
 pub const left = "\x1b[D"
 
-pub data Player { app: App, session: ui.Session }
+// Nothing is saved. With `is_unsaved`, a career plays as if every save had failed.
+pub data Player { app: App, session: ui.Session, is_unsaved: Bool = false }
 
 pub fn Player.new(day: app.Day = 1, size: (Int, Int) = (80, 24)) -> Player {
   Player { app: App.new(day), session: ui.Session.new(size) }
@@ -22,7 +23,7 @@ pub fn Player.new(day: app.Day = 1, size: (Int, Int) = (80, 24)) -> Player {
 pub fn Player.press(edit self, keys: Str) -> Text {
   @session.send_keys(keys, uses_alt: false)
   frame = @session.render((edit provider) => with ui.View = edit provider {
-    view.show(edit @app, (edit _) => {})
+    play.without_saving(edit @app, @is_unsaved)
   })
 
   frame.text()

@@ -7,9 +7,9 @@ import ./look
 import ./roadside_screens
 import ./stand_screen
 
-// `before_quit` is called when q is pressed, to save a career and set `is_unsaved`.
-pub fn show(edit app: App, before_quit: fn(edit App)) {
-  title_line(app)
+// Returns whether q was pressed, which play.stet answers.
+pub fn show(edit app: App, is_unsaved: Bool) -> Bool {
+  title_line(app, is_unsaved)
   match app.scene {
     :arrival => roadside_screens.show_arrival(app.job, app.career)
     :stand => stand_screen.show(edit app)
@@ -18,12 +18,14 @@ pub fn show(edit app: App, before_quit: fn(edit App)) {
   }
 
   if ui.is_pressed(:enter) { app.go_on() }
-  if ui.is_pressed(:char('q')) { dialogs.quit_or_ask(edit app, before_quit) }
   if ui.is_pressed(:char('?')) { app.dialog = :help }
-  if app.dialog is some(dialog) { dialogs.show(edit app, dialog, before_quit) }
+  match app.dialog {
+    some(dialog) => dialogs.show(edit app, dialog, is_unsaved)
+    none => ui.is_pressed(:char('q'))
+  }
 }
 
-fn title_line(app: App) {
+fn title_line(app: App, is_unsaved: Bool) {
   progress = if app.scene is :closing {
     "Closed"
   } else {
@@ -40,12 +42,12 @@ fn title_line(app: App) {
   warning = "Not saved"
 
   // The name may shrink to one column. If that isn't enough, the status gets a row of its own.
-  needed = 2 + status.char_count() + if app.is_unsaved { warning.size + 1 } else { 0 }
+  needed = 2 + status.char_count() + if is_unsaved { warning.size + 1 } else { 0 }
   ui.with_size(height: :fit, (columns, _) => {
     is_one_row = columns >= min(needed, look.full_width)
     ui.row(gap: 1, () => {
       ui.label("TRUE THE WHEEL", style: look.accent, width: :fill)
-      if app.is_unsaved { ui.label(warning, style: look.alarm) }
+      if is_unsaved { ui.label(warning, style: look.alarm) }
       if is_one_row { ui.label(status, style: look.faint) }
     })
 
