@@ -23,8 +23,8 @@ pub type Notice =
   | snapped
   | undone(Turn)
   | nothing_to_undo
-  | hint(Turn)
-  | no_hint
+  | advice(Turn)
+  | no_advice
   | undo_advised(Size)
   // The counts are of spokes.
   | round_made(Direction, Size)
@@ -70,20 +70,22 @@ pub type App {
   claim every method except [go_on, see_customer_off] { @receipts == old @receipts }
 
   // Only a customer who's leaving, advice, a purchase or a new day changes a career.
-  claim every method except [ask_for_hint, buy, go_on, see_customer_off] { @career == old @career }
+  claim every method except [ask_for_advice, buy, go_on, see_customer_off] {
+    @career == old @career
+  }
 
   // Only a turn, a round or advice keeps a customer waiting.
-  claim every method except [turn, go_around, ask_for_hint, go_on, see_customer_off] {
+  claim every method except [turn, go_around, ask_for_advice, go_on, see_customer_off] {
     @job.waited == old @job.waited and @job.patience == old @job.patience
   }
 
   // Advice stays paid for until the stand changes or the customer leaves.
-  claim every method except [ask_for_hint, go_on, see_customer_off] {
+  claim every method except [ask_for_advice, go_on, see_customer_off] {
     @paid_advice == if @job.stand == old @job.stand { old @paid_advice } else { none }
   }
 
   // Advice on the screen has been paid for, and is for the chosen spoke.
-  claim if @notice is some(:hint(turn)) { @paid_advice == turn and turn.spoke == @selected }
+  claim if @notice is some(:advice(turn)) { @paid_advice == turn and turn.spoke == @selected }
 
   // Following it snaps nothing.
   claim if @paid_advice is some(turn) {
@@ -303,12 +305,12 @@ pub fn App.undo(edit self) {
   }
 }
 
-pub fn App.ask_for_hint(edit self) {
+pub fn App.ask_for_advice(edit self) {
   // The player pays only for being shown a turn that they haven't paid for yet.
   claim if (old @paid_advice) is some(turn) {
-    @notice == :hint(turn) and @job.waited == old @job.waited
+    @notice == :advice(turn) and @job.waited == old @job.waited
   } else {
-    @job.waited == old @job.waited + if @notice is some(:hint(_)) { 5 } else { 0 }
+    @job.waited == old @job.waited + if @notice is some(:advice(_)) { 5 } else { 0 }
   }
 
   // Just when it costs patience, it costs $1.00 of any savings, or all of them if that's less.
@@ -323,22 +325,22 @@ pub fn App.ask_for_hint(edit self) {
   // A wheel that's within five turns of ready always gets a turn.
   claim if is_nearly_ready(@job.stand.wheel, @job.customer.order)
       and not @job.stand.wheel.has_lost_a_spoke() {
-    @notice is some(:hint(_))
+    @notice is some(:advice(_))
   }
 
   if @paid_advice is none {
-    @paid_advice = @job.ask_for_hint()
+    @paid_advice = @job.ask_for_advice()
     if @paid_advice is not none and edit @career is some(career) { career.pay_for_advice() }
   }
 
   turn = @paid_advice else {
     is_past_advice = @job.is_ready() or @job.stand.wheel.has_lost_a_spoke()
-    @notice = if is_past_advice { :no_hint } else { :undo_advised(@job.undos_needed()) }
+    @notice = if is_past_advice { :no_advice } else { :undo_advised(@job.undos_needed()) }
     return
   }
 
   @selected = turn.spoke
-  @notice = :hint(turn)
+  @notice = :advice(turn)
 }
 
 // Undo takes back a turn that snapped nothing. `later` is the game at any time when the stand is as
@@ -378,7 +380,7 @@ pub fn advice_is_paid_for_once(app: App, steps: Int, direction: Direction, attem
   claim result
 
   var advised = copy app
-  advised.ask_for_hint()
+  advised.ask_for_advice()
   if advised.job.waited == app.job.waited { return true }
 
   var again = copy advised
@@ -392,7 +394,7 @@ pub fn advice_is_paid_for_once(app: App, steps: Int, direction: Direction, attem
 
   if again.job.stand != advised.job.stand { return true }
 
-  again.ask_for_hint()
+  again.ask_for_advice()
   again.job.waited == advised.job.waited
     and again.career == advised.career
     and again.notice == advised.notice

@@ -21,7 +21,7 @@ test "every wheel of every day has advice as it arrives, at all premises" {
   receipts = List.filled(each(0..customers.all.size), App.new(1).job.receipt().payment())
   for day in 1..=last_day {
     var job = App.at_next_arrival(day, career, receipts).job
-    expect job.ask_for_hint() is not none
+    expect job.ask_for_advice() is not none
   }
 }
 
@@ -35,13 +35,7 @@ test "the next wheel doesn't depend on what was done to the last" (day: Day) {
 
 test "a quick, true repair adds its fee and its tip to the takings" {
   var app = App.new(1)
-  while not app.job.is_ready() {
-    // Asking a copy for advice doesn't keep the real customer waiting.
-    var rehearsal = copy app.job
-    turn = rehearsal.ask_for_hint() else panic("no advice")
-    app.job.turn(turn)
-  }
-
+  while not app.job.is_ready() { app.job.turn(app.job.advice() else panic("no advice")) }
   app.see_customer_off()
   expect app.takings() == 1000
 }

@@ -76,8 +76,8 @@ test "advice that's showing in a file from before `hidden_advice` counts as paid
   expect game.snapshot() == snapshot_in(contents)
 
   game.move_by(1)
-  game.ask_for_hint()
-  expect game.notice == :hint(loosen(11)) and game.selected == 11
+  game.ask_for_advice()
+  expect game.notice == :advice(loosen(11)) and game.selected == 11
   expect game.career?.savings == 900 and game.job.patience - game.job.waited == 32
 }
 

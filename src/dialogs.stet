@@ -34,7 +34,7 @@ const lessons: List<(Text, Text)> = [
   ),
   (
     "Stuck?",
-    "Press a for advice. It keeps the customer waiting {job.hint_cost} turns. Within {shortcut.reach} turns of ready, it takes the shortest way. On a wheel that's far too tight, it says how many times to press u, for free.",
+    "Press a for advice. It keeps the customer waiting {job.advice_turns} turns. Within {shortcut.reach} turns of ready, it takes the shortest way. On a wheel that's far too tight, it says how many times to press u, for free.",
   ),
 ]
 
@@ -108,7 +108,7 @@ fn help(edit app: App, is_narrow: Bool) {
 
 fn summary(app: App) {
   price = if app.career is none { "" } else { " and {look.money(career.advice_price)}" }
-  ui.label("Advice costs {job.hint_cost} turns{price}.", style: look.accent)
+  ui.label("Advice costs {job.advice_turns} turns{price}.", style: look.accent)
   ui.label("A spoke snaps above {wheel.max_tension}. PgDn scrolls.", style: look.accent)
 }
 

@@ -10,8 +10,8 @@ import ./shortcut { is_nearly_ready, wastes_nothing }
 import ./stand { Move, Stand }
 import ./wheel { Direction, Turn, Wheel }
 
-// How many turns of the customer's patience a hint uses up.
-pub const hint_cost = 5
+// How many turns of the customer's patience advice uses up.
+pub const advice_turns = 5
 
 pub type Job {
   pub readonly customer: Customer,
@@ -104,9 +104,8 @@ pub fn Job.undo(edit self) -> Move? {
   @stand.undo()
 }
 
-// Returns a turn that leads toward a ready wheel and snaps nothing. There's none for a wheel that's
-// ready, that has lost a spoke or that hints can't finish, and then asking is free.
-pub fn Job.ask_for_hint(edit self) -> Turn? {
+// Takes up the customer's time to get advice. If there's none, asking is free.
+pub fn Job.ask_for_advice(edit self) -> Turn? {
   claim @stand == old @stand
   claim @waited == old @waited + if result is none { 0 } else { 5 }
   claim if result is some(turn) {
@@ -119,46 +118,48 @@ pub fn Job.ask_for_hint(edit self) -> Turn? {
     result is not none
   }
 
-  hint = try @next_hint()
-  @waited += hint_cost
-  hint
+  turn = try @advice()
+  @waited += advice_turns
+  turn
 }
 
-// Returns the fewest undos after which the wheel is ready, or has a hint.
+// Returns the fewest undos after which the wheel is ready, or has advice.
 pub fn Job.undos_needed(self) -> Size {
   require not @stand.wheel.has_lost_a_spoke()
 
   // Turning back and forth repeats the same few wheels, and each only has to be tried once.
   var earlier = copy self, stuck = Set<Wheel>()
-  while stuck.has(earlier.stand.wheel) or (not earlier.is_ready() and earlier.next_hint() is none) {
+  while stuck.has(earlier.stand.wheel) or (not earlier.is_ready() and earlier.advice() is none) {
     stuck.add(earlier.stand.wheel)
-    _ = earlier.undo() else panic("every wheel has a hint as it arrives")
+    _ = earlier.undo() else panic("every wheel has advice as it arrives")
   }
 
   @stand.history.size - earlier.stand.history.size
 }
 
-// A wheel that's nearly ready is finished the shortest way. Any other heads for its cure.
-fn Job.next_hint(self) -> Turn? {
+// Returns the turn that advice would name, and costs nothing. A wheel that's nearly ready is
+// finished the shortest way, and any other heads for its cure. There's none for a wheel that's
+// ready, that has lost a spoke or that advice can't finish.
+pub fn Job.advice(self) -> Turn? {
   if @is_ready() or @stand.wheel.has_lost_a_spoke() { return none }
   if shortcut.first_turn(@stand.wheel, @customer.order) is some(turn) { return turn }
-  if @hints_would_finish() { @hint_toward_cure() } else { none }
+  if @cure_would_finish() { @turn_toward_cure() } else { none }
 }
 
-fn Job.hint_toward_cure(self) -> Turn? {
+fn Job.turn_toward_cure(self) -> Turn? {
   wheel = @stand.wheel
   safe_turns =
     @turns_toward_cure().filter(turn => wheel.refusal(turn) is none and not wheel.would_snap(turn))
   safe_turns.min_by(turn => crookedness(wheel.turned(turn)))
 }
 
-// On a very tight wheel, hints toward the cure can end at two neighbors that would each snap if the
+// On a very tight wheel, turns toward the cure can end at two neighbors that would each snap if the
 // other were loosened. So this follows them all on a copy, before the player pays for the first.
-fn Job.hints_would_finish(self) -> Bool {
+fn Job.cure_would_finish(self) -> Bool {
   var rehearsal = Job { ..self, stand: @stand.without_history() }
   while not rehearsal.is_ready() {
-    turn = rehearsal.hint_toward_cure() else return false
-    rehearsal.turn(turn) catch _ { panic("a hint is never refused") }
+    turn = rehearsal.turn_toward_cure() else return false
+    rehearsal.turn(turn) catch _ { panic("an advised turn is never refused") }
   }
 
   true

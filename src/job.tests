@@ -69,7 +69,7 @@ test "trying a rusted spoke takes no time" {
   expect job.waited == 0
 }
 
-test "hints true any wheel, even after some meddling" (seed: Int, meddling: [Turn; 12]) {
+test "advice trues any wheel, even after some meddling" (seed: Int, meddling: [Turn; 12]) {
   set_time_limit(120s)
   var job = job_for(seed.floor_mod(customers.all.size), seed, each(Premises.all))
   for turn in meddling {
@@ -77,11 +77,11 @@ test "hints true any wheel, even after some meddling" (seed: Int, meddling: [Tur
     if wheel.refusal(turn) is none and not wheel.would_snap(turn) { job.turn(turn) }
   }
 
-  while job.ask_for_hint() is some(turn) { job.turn(turn) }
+  while job.ask_for_advice() is some(turn) { job.turn(turn) }
   expect job.is_ready()
 }
 
-test "hints never run out partway, however tight the wheel" (seed: Int, last: rim.Position) {
+test "advice never runs out partway, however tight the wheel" (seed: Int, last: rim.Position) {
   set_time_limit(120s)
   var job = job_for(seed.floor_mod(customers.all.size), seed, each(Premises.all))
   for _ in 0..20 {
@@ -92,12 +92,12 @@ test "hints never run out partway, however tight the wheel" (seed: Int, last: ri
     }
   }
 
-  while not job.is_ready() and job.ask_for_hint() is none { expect job.undo() is not none }
-  while job.next_hint() is some(turn) { job.turn(turn) }
+  while not job.is_ready() and job.ask_for_advice() is none { expect job.undo() is not none }
+  while job.advice() is some(turn) { job.turn(turn) }
   expect job.is_ready()
 }
 
-test "the same wheel gets the same hint, however it got there" (seed: Int, turns_left: u8) {
+test "the same wheel gets the same advice, however it got there" (seed: Int, turns_left: u8) {
   set_time_limit(120s)
   var direct = job_for(seed.floor_mod(customers.all.size), seed), roundabout = copy direct
   turns = direct.cure.reversed()[..direct.cure.size - turns_left % direct.cure.size]
@@ -107,14 +107,14 @@ test "the same wheel gets the same hint, however it got there" (seed: Int, turns
   }
 
   expect direct.stand.wheel == roundabout.stand.wheel
-  expect direct.ask_for_hint() == roundabout.ask_for_hint()
+  expect direct.ask_for_advice() == roundabout.ask_for_advice()
 }
 
-test "a hint takes five turns' time, and there's none after a snap" {
+test "advice takes five turns' time, and there's none after a snap" {
   var job = job_for(0, 1)
-  expect job.ask_for_hint() is not none and job.waited == 5
+  expect job.ask_for_advice() is not none and job.waited == 5
   while job.stand.wheel.is_sound() { job.turn(tighten(0)) }
 
   waited = job.waited
-  expect job.ask_for_hint() is none and job.waited == waited
+  expect job.ask_for_advice() is none and job.waited == waited
 }

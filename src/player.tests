@@ -29,10 +29,9 @@ pub fn Player.press(edit self, keys: Str) -> Text {
   frame.text()
 }
 
-// Returns the keys for the turn that advice would give. It asks a copy, so nobody is kept waiting.
+// Returns the keys for the turn that advice would give, without keeping anybody waiting.
 pub fn Player.advised_keys(self) -> Text? {
-  var rehearsal = copy @app.job
-  turn = try rehearsal.ask_for_hint()
+  turn = try @app.job.advice()
   moves = down.repeat((turn.spoke - @app.selected).floor_mod(16))
   moves + if turn.direction is :tighten { right } else { left }
 }

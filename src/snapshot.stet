@@ -19,13 +19,20 @@ pub data Snapshot {
   selected: Position,
   previous_spokes: [Spoke; spoke_count],
   notice: Notice?,
-  // Advice that's been paid for, unless it's the notice.
+  // Advice that's been paid for, unless it's the notice. Files from before this field have only the
+  // notice, so advice that's showing is saved there alone. Read the two by `paid_advice`.
   hidden_advice: Turn? = none,
 }
 
 pub Snapshot is Bytes {
   is_saved = true
   moves as "turns"
+}
+
+// These cases keep the names that they were first saved under.
+pub Notice is Bytes {
+  advice as "hint"
+  no_advice as "no_hint"
 }
 
 // No play gets a count this high, and no play takes one from here to an overflow.
@@ -44,7 +51,7 @@ pub fn App.snapshot(self) -> Snapshot? {
     selected: @selected,
     previous_spokes: @previous_wheel.spokes,
     notice: @notice,
-    hidden_advice: if @notice is some(:hint(_)) { none } else { @paid_advice },
+    hidden_advice: if @notice is some(:advice(_)) { none } else { @paid_advice },
   }
 }
 
@@ -61,7 +68,7 @@ pub fn App.resume(saved: Snapshot) -> App? {
 
   // Advice that was paid for still is, and no other.
   claim if result is some(app) {
-    app.paid_advice == if saved.notice is some(:hint(turn)) { turn } else { saved.hidden_advice }
+    app.paid_advice == if saved.notice is some(:advice(turn)) { turn } else { saved.hidden_advice }
   }
 
   if not saved.has_sound_counts() { return none }
@@ -76,16 +83,10 @@ pub fn App.resume(saved: Snapshot) -> App? {
     if not (stretch - turn_gain <= previous.stretch <= stretch + turn_gain) { return none }
   }
 
-  var paid_advice = saved.hidden_advice
-  if saved.notice is some(:hint(turn)) {
-    if turn.spoke != saved.selected { return none }
-    paid_advice = turn
-  }
+  if saved.notice is some(:advice(turn)) and turn.spoke != saved.selected { return none }
 
-  if paid_advice is not none {
-    var rehearsal = copy job
-    if rehearsal.ask_for_hint() != paid_advice { return none }
-  }
+  paid_advice = saved.paid_advice()
+  if paid_advice is not none and paid_advice != job.advice() { return none }
 
   App {
     day: saved.day,
@@ -98,6 +99,10 @@ pub fn App.resume(saved: Snapshot) -> App? {
     notice: saved.notice,
     paid_advice,
   }
+}
+
+fn Snapshot.paid_advice(self) -> Turn? {
+  if @notice is some(:advice(turn)) { turn } else { @hidden_advice }
 }
 
 fn Snapshot.has_sound_counts(self) -> Bool {

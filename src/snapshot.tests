@@ -134,8 +134,8 @@ test "a snapshot that doesn't add up is refused" {
     6 => saved.moves = List.filled(20, Move.of(tighten(0)))
     7 => saved.previous_spokes[3].stretch = each(Int.min_value(), Int.max_value())
     8 => saved.selected = rim.around(saved.selected, 1)
-    9 => if saved.notice is some(:hint(turn)) { saved.notice = :hint(turn.reversed()) }
-    10 => if saved.notice is some(:hint(turn)) {
+    9 => if saved.notice is some(:advice(turn)) { saved.notice = :advice(turn.reversed()) }
+    10 => if saved.notice is some(:advice(turn)) {
       (saved.notice, saved.hidden_advice) = (none, turn.reversed())
     }
     else => saved.career.earn(Int.max_value() - saved.career.savings)

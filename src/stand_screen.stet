@@ -38,7 +38,7 @@ pub fn show(edit app: App) {
     if app.notice is some(notice) {
       notice_text(notice)
     } else {
-      spoke_advice(app.job.stand.wheel, app.selected)
+      spoke_description(app.job.stand.wheel, app.selected)
     },
   ])
 
@@ -51,7 +51,7 @@ pub fn show(edit app: App) {
   if is_typed(">") { app.go_around(:tighten) }
   if is_typed("<") { app.go_around(:loosen) }
   if is_backspace_pressed() or is_typed("u") { app.undo() }
-  if is_typed("a") { app.ask_for_hint() }
+  if is_typed("a") { app.ask_for_advice() }
 }
 
 // With a price, this fills all 80 columns.
@@ -120,9 +120,9 @@ fn notice_text(notice: Notice) -> Run {
     :snapped => "PING! A spoke has snapped, and there's no undoing that."
     :undone(turn) => "Undid a quarter turn of spoke {turn.spoke + 1}."
     :nothing_to_undo => "There's no turn that can be undone."
-    :hint(turn) =>
+    :advice(turn) =>
       "You thumb through the manual. It says to {turn.direction.name} spoke {turn.spoke + 1}."
-    :no_hint => "The manual has nothing to suggest for this wheel."
+    :no_advice => "The manual has nothing to suggest for this wheel."
     :undo_advised(count) =>
       "Some spokes are far too tight. The manual says to undo {count.with_noun("turn", "turns")}."
     :round_made(:tighten, count) => "Tightened {count.with_noun("spoke", "spokes")}."
@@ -148,7 +148,7 @@ fn snap_warning(wheel: Wheel, spoke: Position) -> Text? {
   if dangers.is_empty() { none } else { "Careful!{dangers}" }
 }
 
-fn spoke_advice(wheel: Wheel, spoke: Position) -> Run {
+fn spoke_description(wheel: Wheel, spoke: Position) -> Run {
   side = rim.side_of(spoke).name
   text = match wheel.spokes[spoke].condition {
     :free if wheel.spokes[spoke].tension() == 0 => "This spoke is slack. Tighten it until it pulls."

@@ -815,8 +815,7 @@ test "whatever comes between, advice costs once for each change of the wheel, as
   while is_tight and model.go_around(1).starts_with("Tightened") { _ = player.press(">") }
 
   for pair in interludes {
-    var rehearsal = copy player.app.job
-    said = match rehearsal.ask_for_hint() {
+    said = match player.app.job.advice() {
       some(turn) => model.take_advice((turn.spoke, turn.direction.sign))
       none => "manual"
     }
