@@ -1,5 +1,6 @@
 // One repair: a wheel on the stand, and the customer who's waiting for it.
 import random { Rng }
+import ./advice
 import ./customers { Customer }
 import ./damage { is_cured_by }
 import ./order { Cents }
@@ -104,6 +105,9 @@ pub fn Job.undo(edit self) -> Move? {
   @stand.undo()
 }
 
+// Returns the turn that advice would name, without keeping the customer waiting.
+pub fn Job.advice(self) -> Turn? { advice.next_turn(@stand, @cure, @customer.order) }
+
 // Takes up the customer's time to get advice. If there's none, asking is free.
 pub fn Job.ask_for_advice(edit self) -> Turn? {
   claim @stand == old @stand
@@ -123,66 +127,7 @@ pub fn Job.ask_for_advice(edit self) -> Turn? {
   turn
 }
 
-// Returns the fewest undos after which the wheel is ready, or has advice.
-pub fn Job.undos_needed(self) -> Size {
-  require not @stand.wheel.has_lost_a_spoke()
-
-  // Turning back and forth repeats the same few wheels, and each only has to be tried once.
-  var earlier = copy self, stuck = Set<Wheel>()
-  while stuck.has(earlier.stand.wheel) or (not earlier.is_ready() and earlier.advice() is none) {
-    stuck.add(earlier.stand.wheel)
-    _ = earlier.undo() else panic("every wheel has advice as it arrives")
-  }
-
-  @stand.history.size - earlier.stand.history.size
-}
-
-// Returns the turn that advice would name, and costs nothing. A wheel that's nearly ready is
-// finished the shortest way, and any other heads for its cure. There's none for a wheel that's
-// ready, that has lost a spoke or that advice can't finish.
-pub fn Job.advice(self) -> Turn? {
-  if @is_ready() or @stand.wheel.has_lost_a_spoke() { return none }
-  if shortcut.first_turn(@stand.wheel, @customer.order) is some(turn) { return turn }
-  if @cure_would_finish() { @turn_toward_cure() } else { none }
-}
-
-fn Job.turn_toward_cure(self) -> Turn? {
-  wheel = @stand.wheel
-  safe_turns =
-    @turns_toward_cure().filter(turn => wheel.refusal(turn) is none and not wheel.would_snap(turn))
-  safe_turns.min_by(turn => crookedness(wheel.turned(turn)))
-}
-
-// On a very tight wheel, turns toward the cure can end at two neighbors that would each snap if the
-// other were loosened. So this follows them all on a copy, before the player pays for the first.
-fn Job.cure_would_finish(self) -> Bool {
-  var rehearsal = Job { ..self, stand: @stand.without_history() }
-  while not rehearsal.is_ready() {
-    turn = rehearsal.turn_toward_cure() else return false
-    rehearsal.turn(turn) catch _ { panic("an advised turn is never refused") }
-  }
-
-  true
-}
-
-// Returns one turn for each spoke that isn't where the cure leaves it.
-fn Job.turns_toward_cure(self) -> List<Turn> {
-  var excess = @stand.turns
-  for turn in @cure { excess[turn.spoke] -= turn.direction.sign }
-
-  var turns = List<Turn>()
-  for spoke, count in excess {
-    if count != 0 {
-      turns.push(Turn { spoke, direction: if count > 0 { :loosen } else { :tighten } })
-    }
-  }
-
-  turns
-}
-
-fn crookedness(wheel: Wheel) -> Int {
-  wheel.shape().sum(offset => offset.wobble.pow(2) + offset.hop.pow(2))
-}
+pub fn Job.undos_needed(self) -> Size { advice.undos_needed(@stand, @cure, @customer.order) }
 
 // The tip that the customer will add if the wheel stays within tolerance.
 pub fn Job.tip_on_offer(self) -> Cents {
