@@ -1,12 +1,11 @@
 // One repair: a wheel on the stand, and the customer who's waiting for it.
+part receipt, proofs/job
+
 import random { Rng }
 import ./advice
 import ./customers { Customer }
 import ./damage { is_cured_by }
-import ./order { Cents }
 import ./premises { Premises }
-import ./ride { Ride }
-import ./rim { Position, Shape, spoke_count }
 import ./shortcut { is_nearly_ready, wastes_nothing }
 import ./stand { Move, Stand }
 import ./wheel { Direction, Turn, Wheel }
@@ -128,124 +127,3 @@ pub fn Job.ask_for_advice(edit self) -> Turn? {
 }
 
 pub fn Job.undos_needed(self) -> Size { advice.undos_needed(@stand, @cure, @customer.order) }
-
-// The tip that the customer will add if the wheel stays within tolerance.
-pub fn Job.tip_on_offer(self) -> Cents {
-  if @waited <= @patience { @customer.order.tip() } else { 0 }
-}
-
-pub data Receipt { ride: Ride, pay: Cents, tip: Cents }
-
-// What the ledger keeps of a receipt.
-pub data Payment { worst_runout: Int, pay: Cents, tip: Cents }
-
-pub fn Receipt.payment(self) -> Payment {
-  claim result.pay == @pay and result.tip == @tip
-
-  Payment { worst_runout: @ride.worst_runout, pay: @pay, tip: @tip }
-}
-
-spec fn is_straight(shape: Shape, tolerance: Int) -> Bool {
-  every offset in shape {
-    offset.wobble.abs() <= tolerance and offset.hop.abs() <= tolerance
-  }
-}
-
-// Whether every place on the rim is within tolerance, on the stand and after each leg. It doesn't
-// go by `worst_runout`, so that it won't share a mistake in that.
-spec fn Job.stays_straight(self, ride: Ride) -> Bool {
-  tolerance = @customer.order.tolerance
-  is_straight(@stand.wheel.shape(), tolerance)
-    and every leg in ride.legs { is_straight(leg.shape, tolerance) }
-}
-
-// Loads the wheel as it stands, rides it and settles up.
-pub fn Job.receipt(self) -> Receipt uses nothing {
-  claim result.ride == @customer.order.route.ride(@stand.wheel.bare_rim, @stand.wheel.tensions())
-  claim result.pay == @customer.order.pay(result.ride.worst_runout)
-  claim if @is_ready() {
-    result.pay == @customer.order.fee and result.tip == @tip_on_offer()
-  }
-
-  // The tip goes by the ride and the wait, whether or not the stand called the wheel ready.
-  claim if @stays_straight(result.ride) and @waited <= @patience {
-    result.tip == @customer.order.fee / 4
-  } else {
-    result.tip == 0
-  }
-
-  // Nobody underpays for a wheel that stayed straight, or pays in full for one that didn't.
-  claim if @customer.order.fee > 0 {
-    (result.pay == @customer.order.fee) == @stays_straight(result.ride)
-  }
-
-  order = @customer.order
-  ride = order.route.ride(@stand.wheel.bare_rim, @stand.wheel.tensions())
-  tip = if ride.worst_runout <= order.tolerance { @tip_on_offer() } else { 0 }
-  Receipt { pay: order.pay(ride.worst_runout), tip, ride }
-}
-
-// Any job can be finished for the whole fee and the tip. This makes the cure by the same calls as a
-// player's turns, so it holds for what a turn really costs, and for what the stand really allows.
-pub fn cure_earns_fee_and_tip(customer: Customer, premises: Premises, edit rng: Rng) -> Bool {
-  claim succeeds and result
-
-  var job = Job.new(customer, premises, edit rng)
-  order = premises.welcome(customer).order
-  var remaining = copy job.cure
-  while remaining.pop() is some(turn) {
-    // The turns that remain fit in the patience that remains, and still cure the wheel.
-    invariant job.customer.order == order and job.waited + remaining.size <= job.patience
-    invariant is_cured_by(job.stand.wheel, remaining, order.route)
-
-    job.turn(turn)
-    if not job.stand.wheel.is_sound() { return false }
-  }
-
-  receipt = job.receipt()
-  job.is_ready() and receipt.pay == order.fee and receipt.tip == order.fee / 4
-}
-
-// A round comes to the same as making its turns one at a time, in any order in which none is
-// refused or snaps a spoke. An order that repeats a spoke, or has other spokes, isn't the round's.
-pub fn round_matches_its_turns(job: Job, direction: Direction, spokes: [Position]) -> Bool {
-  claim result
-
-  start = job.stand.wheel
-  var singly = copy job, is_turned = [false; spoke_count]
-  for spoke in spokes {
-    // The job depends on which spokes have been turned so far, and not on their order.
-    invariant singly.waited == job.waited + is_turned.count(is_done => is_done)
-    invariant singly.stand.wheel.bare_rim == start.bare_rim
-    invariant every at in 0..spoke_count {
-      singly.stand.wheel.spokes[at].stretch == start.stretch_after(is_turned, direction, at)
-        and singly.stand.wheel.spokes[at].condition == start.spokes[at].condition
-        and (singly.stand.wheel.spokes[at].tension() <= 160 or start.spokes[at].tension() > 160)
-    }
-
-    turn = Turn { spoke, direction }
-    if is_turned[spoke] or singly.stand.wheel.would_snap(turn) { return true }
-    singly.turn(turn) catch _ { return true }
-    is_turned[spoke] = true
-  }
-
-  if is_turned != start.spokes_in_round(direction) { return true }
-
-  // With such an order the round is allowed too, if it has a turn and the wheel was within the
-  // limit.
-  var at_once = copy job
-  _ = at_once.go_around(direction) catch _ {
-    return start.round_size(direction) == 0 or start.spokes.any(spoke => spoke.tension() > 160)
-  }
-
-  at_once.stand.wheel == singly.stand.wheel and at_once.waited == singly.waited
-}
-
-// The turns that were made, their order and the time that they took make no difference.
-pub proof fn same_tensions_ride_the_same(a: Job, b: Job) {
-  require a.customer.order == b.customer.order
-  require a.stand.wheel.bare_rim == b.stand.wheel.bare_rim
-  require a.stand.wheel.tensions() == b.stand.wheel.tensions()
-
-  claim a.receipt().ride == b.receipt().ride and a.receipt().pay == b.receipt().pay
-}

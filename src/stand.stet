@@ -1,4 +1,6 @@
 // The truing stand: a wheel that's being worked on, and the moves that can be undone.
+part proofs/stand
+
 import ./rim { Position, spoke_count }
 import ./wheel { Direction, Turn, Wheel }
 
@@ -113,15 +115,4 @@ pub fn Stand.undo(edit self) -> Move? {
   }
 
   step.move
-}
-
-// Undoing a turn that snapped nothing restores the whole stand. That includes its history, so the
-// same goes for any number of turns followed by as many undos.
-pub fn undo_restores(stand: Stand, turn: Turn) -> Bool {
-  claim if succeeds { result }
-
-  var worked = stand
-  worked.turn(turn)
-  if worked.wheel.has_snapped_since(stand.wheel) { return true }
-  worked.undo() == Move.of(turn) and worked == stand
 }
