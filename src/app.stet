@@ -63,9 +63,7 @@ pub type App {
   }
 
   // Only a turn, a round, an undo or the next customer changes what's on the stand.
-  claim every method except [turn, go_around, undo, go_on, see_customer_off] {
-    @job.stand == old @job.stand
-  }
+  claim every method except [change_wheel, go_on, see_customer_off] { @job.stand == old @job.stand }
 
   claim every method except [go_on, see_customer_off] { @receipts == old @receipts }
 
@@ -75,7 +73,7 @@ pub type App {
   }
 
   // Only a turn, a round or advice keeps a customer waiting.
-  claim every method except [turn, go_around, ask_for_advice, go_on, see_customer_off] {
+  claim every method except [change_wheel, ask_for_advice, go_on, see_customer_off] {
     @job.waited == old @job.waited and @job.patience == old @job.patience
   }
 
@@ -239,69 +237,75 @@ pub fn App.move_by(edit self, steps: Int) {
   @notice = none
 }
 
-pub fn App.turn(edit self, direction: Direction) {
-  spec turn = Turn { spoke: old @selected, direction }
-  claim if (old @job.stand.wheel).refusal(turn) is none {
-    @job.stand.wheel == (old @job.stand.wheel).turned(turn) and @job.waited == old @job.waited + 1
-  } else {
-    identical(@job, old @job)
-  }
+// A turn is of the chosen spoke.
+pub type Change = turn(Direction) | round(Direction) | undo
 
-  before = @job.stand.wheel
-  @job.turn(Turn { spoke: @selected, direction }) catch reason {
-    @notice = :refused(@selected, reason)
-    return
-  }
-
-  @previous_wheel = before
-  @paid_advice = none
-  @notice = if @job.stand.wheel.has_snapped_since(before) { :snapped } else { none }
-}
-
-pub fn App.go_around(edit self, direction: Direction) {
+// A change that's refused leaves only a notice that says why.
+pub fn App.change_wheel(edit self, change: Change) {
   spec wheel = old @job.stand.wheel
-  claim @selected == old @selected
-  claim if wheel.allows_round(direction) {
-    @job.stand.wheel == wheel.after_round(direction)
-      and @job.waited == old @job.waited + wheel.round_size(direction)
-  } else {
-    identical(@job, old @job)
+  claim if change is :turn(direction) {
+    turn = Turn { spoke: old @selected, direction }
+    if wheel.refusal(turn) is none {
+      @job.stand.wheel == wheel.turned(turn) and @job.waited == old @job.waited + 1
+    } else {
+      identical(@job, old @job)
+    }
   }
 
-  // It snaps no spoke, and turns none that's rusted or snapped.
-  claim every at, spoke in wheel.spokes {
-    @job.stand.wheel.spokes[at].condition == spoke.condition
-      and (spoke.condition is :free or @job.stand.turns[at] == (old @job.stand.turns)[at])
+  claim if change is :round(_) { @selected == old @selected }
+  claim if change is :round(direction) {
+    if wheel.allows_round(direction) {
+      @job.stand.wheel == wheel.after_round(direction)
+        and @job.waited == old @job.waited + wheel.round_size(direction)
+    } else {
+      identical(@job, old @job)
+    }
   }
+
+  // A round snaps no spoke, and turns none that's rusted or snapped.
+  claim if change is :round(_) {
+    every at, spoke in wheel.spokes {
+      @job.stand.wheel.spokes[at].condition == spoke.condition
+        and (spoke.condition is :free or @job.stand.turns[at] == (old @job.stand.turns)[at])
+    }
+  }
+
+  claim if change is :undo {
+    @job.waited == old @job.waited and @job.patience == old @job.patience
+  }
+
+  claim if change is :undo and (old @job.stand.history).is_empty() { identical(@job, old @job) }
 
   before = @job.stand.wheel
-  count = @job.go_around(direction) catch reason {
-    @notice = :round_refused(reason)
+  @notice = make_change(edit @job, @selected, change) catch refusal {
+    @notice = refusal
     return
   }
 
   @previous_wheel = before
   @paid_advice = none
-  @notice = :round_made(direction, count)
+  if @notice is some(:undone(turn)) { @selected = turn.spoke }
 }
 
-pub fn App.undo(edit self) {
-  claim @job.waited == old @job.waited
-  claim if (old @job.stand.history).is_empty() { identical(@job, old @job) }
-
-  before = @job.stand.wheel
-  move = @job.undo() else {
-    @notice = :nothing_to_undo
-    return
-  }
-
-  @previous_wheel = before
-  @paid_advice = none
-  if move.turn() is some(turn) {
-    @selected = turn.spoke
-    @notice = :undone(turn)
-  } else {
-    @notice = :round_undone(@job.stand.wheel.round_size(move.direction))
+// Returns what there is to say of the change, or fails with why it's refused.
+fn make_change(edit job: Job, spoke: Position, change: Change) -> Notice? {
+  match change {
+    :turn(direction) => {
+      before = job.stand.wheel
+      job.turn(Turn { spoke, direction }) catch reason { fail Notice.refused(spoke, reason) }
+      if job.stand.wheel.has_snapped_since(before) { :snapped } else { none }
+    }
+    :round(direction) => {
+      count = job.go_around(direction) catch reason { fail Notice.round_refused(reason) }
+      :round_made(direction, count)
+    }
+    :undo => {
+      move = job.undo() else fail Notice.nothing_to_undo
+      match move.turn() {
+        some(turn) => :undone(turn)
+        none => :round_undone(job.stand.wheel.round_size(move.direction))
+      }
+    }
   }
 }
 

@@ -27,7 +27,7 @@ test "every wheel of every day has advice as it arrives, at all premises" {
 
 test "the next wheel doesn't depend on what was done to the last" (day: Day) {
   var idle = App.new(day), busy = App.new(day)
-  busy.turn(:tighten)
+  busy.change_wheel(:turn(:tighten))
   idle.see_customer_off()
   busy.see_customer_off()
   expect idle.job.stand == busy.job.stand

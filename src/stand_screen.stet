@@ -46,11 +46,11 @@ pub fn show(edit app: App) {
 
   if ui.is_pressed(:up) or is_typed("k") { app.move_by(-1) }
   if ui.is_pressed(:down) or is_typed("j") { app.move_by(1) }
-  if ui.is_pressed(:right) or is_typed("l+=") { app.turn(:tighten) }
-  if ui.is_pressed(:left) or is_typed("h-") { app.turn(:loosen) }
-  if is_typed(">") { app.go_around(:tighten) }
-  if is_typed("<") { app.go_around(:loosen) }
-  if is_backspace_pressed() or is_typed("u") { app.undo() }
+  if ui.is_pressed(:right) or is_typed("l+=") { app.change_wheel(:turn(:tighten)) }
+  if ui.is_pressed(:left) or is_typed("h-") { app.change_wheel(:turn(:loosen)) }
+  if is_typed(">") { app.change_wheel(:round(:tighten)) }
+  if is_typed("<") { app.change_wheel(:round(:loosen)) }
+  if is_backspace_pressed() or is_typed("u") { app.change_wheel(:undo) }
   if is_typed("a") { app.ask_for_advice() }
 }
 

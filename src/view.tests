@@ -544,8 +544,8 @@ test "advice counts back through thousands of turns" {
   var player = at_customer(2, 3)
   player.make("14 +1, 15 +1, ".repeat(5) + "13 -1, 8 +1")
   for _ in 0..2000 {
-    player.app.turn(:loosen)
-    player.app.turn(:tighten)
+    player.app.change_wheel(:turn(:loosen))
+    player.app.change_wheel(:turn(:tighten))
   }
 
   expect player.advice() == "undo 4,002 turns"
@@ -843,7 +843,7 @@ test "whatever comes between, advice costs once for each change of the wheel, as
 fn Player.make_if_safe(edit self, turn: Turn) {
   if @app.job.stand.wheel.would_snap(turn) { return }
   @app.move_by(turn.spoke - @app.selected)
-  @app.turn(turn.direction)
+  @app.change_wheel(:turn(turn.direction))
 }
 
 type TurnsToGo = Int where 1 <= it <= 7
@@ -897,12 +897,12 @@ test "the same goes for a wheel that has had rounds, each of which is one undo" 
 ) {
   set_time_limit(120s)
   var player = at_customer(day, served)
-  for _ in 0..3 * first_rounds { player.app.go_around(direction) }
+  for _ in 0..3 * first_rounds { player.app.change_wheel(:round(direction)) }
   for (move, presses) in meddling.first_items(8) {
     for _ in 0..presses {
       match move.turn() {
         some(turn) => player.make_if_safe(turn)
-        none => player.app.go_around(move.direction)
+        none => player.app.change_wheel(:round(move.direction))
       }
     }
   }
@@ -932,7 +932,7 @@ fn expect_advice_to_true_it(edit player: Player) {
 // Finds out by making the turn on a copy, so it doesn't share a mistake with the warning.
 fn Player.would_lose_a_spoke(self, direction: Direction) -> Bool {
   var trial = copy @app
-  trial.turn(direction)
+  trial.change_wheel(:turn(direction))
   snap_count(trial) > snap_count(@app)
 }
 
@@ -958,7 +958,7 @@ test "whatever was pressed last, the stand warns of just the turns that would sn
 
   // Go around the wheel tightening, until most spokes are close to snapping.
   for _ in 0..16 * rim.spoke_count {
-    if not player.would_lose_a_spoke(:tighten) { player.app.turn(:tighten) }
+    if not player.would_lose_a_spoke(:tighten) { player.app.change_wheel(:turn(:tighten)) }
     player.app.move_by(1)
   }
 

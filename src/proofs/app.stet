@@ -11,12 +11,12 @@ pub fn undo_restores(app: App, direction: Direction, later: App) -> Bool {
   if before.wheel.refusal(Turn { spoke: app.selected, direction }) is not none { return true }
 
   var turned = copy app
-  turned.turn(direction)
+  turned.change_wheel(:turn(direction))
   after = turned.job.stand
   if after.wheel.has_snapped_since(before.wheel) or later.job.stand != after { return true }
 
   var undone = copy later
-  undone.undo()
+  undone.change_wheel(:undo)
   undone.job.stand == before
 }
 
@@ -25,19 +25,17 @@ pub fn undo_restores_a_round(app: App, direction: Direction, later: App) -> Bool
   claim result
 
   var turned = copy app
-  turned.go_around(direction)
+  turned.change_wheel(:round(direction))
   if turned.job.waited == app.job.waited or later.job.stand != turned.job.stand { return true }
 
   var undone = copy later
-  undone.undo()
+  undone.change_wheel(:undo)
   undone.job.stand == app.job.stand and undone.selected == later.selected
 }
 
-pub type Attempt = turn(Direction) | round(Direction) | undo | nothing
-
 // Advice that has cost me once costs nothing when I ask again, if the stand is as it was. That
 // covers choosing another spoke, and a turn, a round or an undo that's refused.
-pub fn advice_is_paid_for_once(app: App, steps: Int, attempt: Attempt) -> Bool {
+pub fn advice_is_paid_for_once(app: App, steps: Int, attempt: Change?) -> Bool {
   claim result
 
   var advised = copy app
@@ -46,13 +44,7 @@ pub fn advice_is_paid_for_once(app: App, steps: Int, attempt: Attempt) -> Bool {
 
   var again = copy advised
   again.move_by(steps)
-  match attempt {
-    :turn(direction) => again.turn(direction)
-    :round(direction) => again.go_around(direction)
-    :undo => again.undo()
-    :nothing => {}
-  }
-
+  if attempt is some(change) { again.change_wheel(change) }
   if again.job.stand != advised.job.stand { return true }
 
   again.ask_for_advice()
