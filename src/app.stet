@@ -43,7 +43,7 @@ pub type App {
   pub readonly scene: Scene = :arrival,
   pub dialog: Dialog? = none,
   // One for each customer who has left.
-  pub readonly receipts: List<Payment> = [],
+  pub readonly payments: List<Payment> = [],
   pub readonly job: Job,
   pub readonly selected: Position = 0,
   // The wheel before the last turn, round or undo, so that the table can show what changed.
@@ -56,16 +56,16 @@ pub type App {
   // The customer at the stand is the first who hasn't paid, and it closes once they all have. So
   // nobody pays twice, and nobody is skipped. They have the terms of today's premises.
   claim if @scene is :closing {
-    @receipts.size == customers.all.size
+    @payments.size == customers.all.size
   } else {
-    @receipts.size < customers.all.size
-      and @job.customer == premises_in(@career).welcome(customers.all[@receipts.size])
+    @payments.size < customers.all.size
+      and @job.customer == premises_in(@career).welcome(customers.all[@payments.size])
   }
 
   // Only a turn, a round, an undo or the next customer changes what's on the stand.
   claim every method except [change_wheel, go_on, see_customer_off] { @job.stand == old @job.stand }
 
-  claim every method except [go_on, see_customer_off] { @receipts == old @receipts }
+  claim every method except [go_on, see_customer_off] { @payments == old @payments }
 
   // Only a customer who's leaving, advice, a purchase or a new day changes a career.
   claim every method except [ask_for_advice, buy, go_on, see_customer_off] {
@@ -96,21 +96,21 @@ pub type App {
   }
 
 pub fn App.new(day: Day, career: Career? = none) -> App {
-  claim result.receipts.is_empty() and result.job.waited == 0 and result.career == career
+  claim result.payments.is_empty() and result.job.waited == 0 and result.career == career
 
   App.at_next_arrival(day, career, [])
 }
 
-fn App.at_next_arrival(day: Day, career: Career?, take receipts: List<Payment>) -> App {
+fn App.at_next_arrival(day: Day, career: Career?, take payments: List<Payment>) -> App {
   claim result.career == career
-  claim result.receipts == old receipts
-    and result.job.customer == premises_in(career).welcome(customers.all[result.receipts.size])
+  claim result.payments == old payments
+    and result.job.customer == premises_in(career).welcome(customers.all[result.payments.size])
 
   // Every turn takes time, so the wheel is as `Job.new` made it, and can be trued.
   claim result.job.waited == 0
 
-  job = job_for(day, career, receipts.size)
-  App { day, career, receipts, previous_wheel: job.stand.wheel, job }
+  job = job_for(day, career, payments.size)
+  App { day, career, payments, previous_wheel: job.stand.wheel, job }
 }
 
 fn job_for(day: Day, career: Career?, served: Size) -> Job {
@@ -125,7 +125,7 @@ pub fn App.customers(self) -> List<Customer> {
   customers.all.map(customer => premises_in(@career).welcome(customer))
 }
 
-pub fn App.takings(self) -> Cents { @receipts.sum(receipt => receipt.pay + receipt.tip) }
+pub fn App.takings(self) -> Cents { @payments.sum(payment => payment.pay + payment.tip) }
 
 spec fn savings_in(career: Career?) -> Int { career?.savings else 0 }
 
@@ -140,11 +140,11 @@ pub fn App.go_on(edit self) {
 
   // Each customer pays once, as they leave, and for that wheel. A new day starts with nothing.
   claim if old @scene == :ride(leg_count) {
-    @receipts == old @receipts + [(old @job).receipt().payment()]
+    @payments == old @payments + [(old @job).receipt().payment()]
   } else if old @scene == :closing {
-    @receipts.is_empty()
+    @payments.is_empty()
   } else {
-    @receipts == old @receipts
+    @payments == old @payments
   }
 
   // In a career, just that pay and tip go into the savings, which last from day to day.
@@ -224,11 +224,11 @@ fn App.see_customer_off(edit self) {
 
   payment = @job.receipt().payment()
   if edit @career is some(career) { career.earn(payment.pay + payment.tip) }
-  @receipts.push(payment)
-  if @receipts.size == customers.all.size {
+  @payments.push(payment)
+  if @payments.size == customers.all.size {
     @scene = :closing
   } else {
-    self = App.at_next_arrival(@day, @career, @receipts)
+    self = App.at_next_arrival(@day, @career, @payments)
   }
 }
 

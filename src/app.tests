@@ -3,11 +3,11 @@ import ./fixtures { career_at }
 // The proof that a wheel can be trued doesn't say that one ever arrives, so this tries them all.
 test "every wheel of every day arrives, and needs work" {
   set_time_limit(120s)
-  first_receipt = App.new(1).job.receipt().payment()
+  first_payment = App.new(1).job.receipt().payment()
   for served in 0..customers.all.size {
-    receipts = List.filled(served, first_receipt)
+    payments = List.filled(served, first_payment)
     for day in 1..=last_day {
-      expect not App.at_next_arrival(day, none, receipts).job.is_ready()
+      expect not App.at_next_arrival(day, none, payments).job.is_ready()
     }
   }
 }
@@ -18,9 +18,9 @@ test "every wheel of every day has advice as it arrives, at all premises" {
 
   // The shop's terms are the workshop's.
   career = each(none, some(career_at(:market_stall)), some(career_at(:workshop)))
-  receipts = List.filled(each(0..customers.all.size), App.new(1).job.receipt().payment())
+  payments = List.filled(each(0..customers.all.size), App.new(1).job.receipt().payment())
   for day in 1..=last_day {
-    var job = App.at_next_arrival(day, career, receipts).job
+    var job = App.at_next_arrival(day, career, payments).job
     expect job.ask_for_advice() is not none
   }
 }

@@ -53,7 +53,7 @@ test "a career that the first release saved still opens" {
 
   contents = codec.from_hex(hex.join("")) else panic("bad hex")
   game = decode(contents)
-  expect game.career?.savings == 1000 and game.receipts.size == 1 and game.selected == 2
+  expect game.career?.savings == 1000 and game.payments.size == 1 and game.selected == 2
   expect game.job.patience - game.job.waited == 27 and game.job.stand.history.size == 1
   expect game.job.stand.wheel.tensions()[..4] == [0, 70, 99, 103]
 

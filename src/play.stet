@@ -28,7 +28,7 @@ fn has_work_to_lose(app: App, is_unsaved: Bool) -> Bool {
   if app.career is not none { return is_unsaved }
 
   match app.scene {
-    :arrival => not app.receipts.is_empty()
+    :arrival => not app.payments.is_empty()
     :stand | :ride(_) => true
     :closing => false
   }

@@ -149,12 +149,12 @@ pub fn show_closing(edit app: App) {
     )
     ui.column(() => {
       ui.label(ledger_line("Customer", ["Worst mm", "Paid", "Tip"], columns), style: look.strong)
-      for index, receipt in app.receipts {
+      for index, payment in app.payments {
         customer = customers[index]
-        worst = receipt.worst_runout
+        worst = payment.worst_runout
         line = ledger_line(
           customer.name,
-          [millimeters(worst), money(receipt.pay), money(receipt.tip)],
+          [millimeters(worst), money(payment.pay), money(payment.tip)],
           columns,
         )
         ui.label(line, style: look.fault_style(worst, customer.order.tolerance))

@@ -12,7 +12,7 @@ pub data Snapshot {
   day: Day,
   career: Career,
   scene: Scene,
-  receipts: List<Payment>,
+  payments: List<Payment>,
   // The turns and rounds that haven't been undone, oldest first.
   moves: List<Move>,
   waited: Size,
@@ -26,6 +26,7 @@ pub data Snapshot {
 
 pub Snapshot is Bytes {
   is_saved = true
+  payments as "receipts"
   moves as "turns"
 }
 
@@ -45,7 +46,7 @@ pub fn App.snapshot(self) -> Snapshot? {
     career: try @career,
     // A ride that has begun resumes at its settlement.
     scene: if @scene is :ride(_) { :ride(leg_count) } else { @scene },
-    receipts: @receipts,
+    payments: @payments,
     moves: @job.stand.moves_made(),
     waited: @job.waited,
     selected: @selected,
@@ -62,7 +63,7 @@ pub fn App.resume(saved: Snapshot) -> App? {
     app.day == saved.day
       and app.career == saved.career
       and app.scene == saved.scene
-      and app.receipts == saved.receipts
+      and app.payments == saved.payments
       and app.job.waited == saved.waited
   }
 
@@ -74,7 +75,7 @@ pub fn App.resume(saved: Snapshot) -> App? {
   if not saved.has_sound_counts() { return none }
 
   // At closing, the last customer's wheel is still on the stand.
-  var job = job_for(saved.day, saved.career, min(saved.receipts.size, customers.all.size - 1))
+  var job = job_for(saved.day, saved.career, min(saved.payments.size, customers.all.size - 1))
   if not job.catch_up(saved.moves, saved.waited) { return none }
 
   wheel = job.stand.wheel
@@ -92,7 +93,7 @@ pub fn App.resume(saved: Snapshot) -> App? {
     day: saved.day,
     career: saved.career,
     scene: saved.scene,
-    receipts: saved.receipts,
+    payments: saved.payments,
     job,
     selected: saved.selected,
     previous_wheel: Wheel { bare_rim: wheel.bare_rim, spokes: saved.previous_spokes },
@@ -106,12 +107,12 @@ fn Snapshot.paid_advice(self) -> Turn? {
 }
 
 fn Snapshot.has_sound_counts(self) -> Bool {
-  served = @receipts.size
+  served = @payments.size
   if served > customers.all.size or (served == customers.all.size) != (@scene is :closing) {
     return false
   }
 
-  for index, payment in @receipts {
+  for index, payment in @payments {
     order = @career.premises.welcome(customers.all[index]).order
     if payment.worst_runout < 0 or payment.pay > order.fee or payment.tip > order.tip() {
       return false

@@ -126,10 +126,10 @@ test "a snapshot that doesn't add up is refused" {
   expect App.resume(saved) is not none
   match each(0..12) {
     0 => saved.scene = :closing
-    1 => saved.receipts = List.filled(each(6, 7), saved.receipts[0])
-    2 => saved.receipts[0].pay = 801
-    3 => saved.receipts[0].tip = 201
-    4 => saved.receipts[0].worst_runout = Int.min_value()
+    1 => saved.payments = List.filled(each(6, 7), saved.payments[0])
+    2 => saved.payments[0].pay = 801
+    3 => saved.payments[0].tip = 201
+    4 => saved.payments[0].worst_runout = Int.min_value()
     5 => saved.waited = each(0, 1 << 56)
     6 => saved.moves = List.filled(20, Move.of(tighten(0)))
     7 => saved.previous_spokes[3].stretch = each(Int.min_value(), Int.max_value())
@@ -168,7 +168,7 @@ test "whatever a snapshot has in it, it's refused or can be played" (
   var saved = sample()
   if uses_drawn[0] { saved.career = drawn.career }
   if uses_drawn[1] { saved.scene = drawn.scene }
-  if uses_drawn[2] { saved.receipts = drawn.receipts }
+  if uses_drawn[2] { saved.payments = drawn.payments }
   if uses_drawn[3] { saved.moves += drawn.moves.first_items(1) }
   if uses_drawn[4] { saved.waited = drawn.waited }
   if uses_drawn[5] { saved.selected = drawn.selected }

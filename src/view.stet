@@ -29,7 +29,7 @@ fn title_line(app: App, is_unsaved: Bool) {
   progress = if app.scene is :closing {
     "Closed"
   } else {
-    "Customer {app.receipts.size + 1} of {customers.all.size}"
+    "Customer {app.payments.size + 1} of {customers.all.size}"
   }
 
   money = if app.career is some(career) {

@@ -442,7 +442,7 @@ test "no single key ends a day that's begun, on any screen or in any box" {
     expect player.session.has_quit()
       == if is_asking { key == "y" } else { key == "q" and not has_begun }
     if has_begun {
-      expect player.app.day == 1 and player.app.receipts.size >= start.app.receipts.size
+      expect player.app.day == 1 and player.app.payments.size >= start.app.payments.size
     }
 
     if is_asking and not ["y", "n", escape].has(key) {
