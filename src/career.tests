@@ -1,6 +1,6 @@
 // These tests play a career by its keys.
-import ./app { App }
-import ./player { Player, down, enter, in_a_career, left }
+import ./fixtures { career_at }
+import ./player { Player, down, enter, in_a_career, left, ride_untouched }
 
 test "pay and tip go into the savings as the customer leaves" {
   var player = in_a_career()
@@ -36,7 +36,7 @@ test "advice isn't paid for again after a refused round, or after coming back" {
   var player = in_a_career()
   _ = player.press(enter)
   player.make("4 -3, 5 +2, 3 +1, 14 +1")
-  _ = player.press(enter.repeat(3) + "{enter}{enter}y{enter}{enter}".repeat(2))
+  _ = player.press(enter.repeat(3) + ride_untouched.repeat(2))
   advised = player.press("{enter}>>a")
   for part in ["It says to loosen spoke 2.", "> 2  R", "Savings $9.00", "within 17 turns"] {
     expect advised.contains(part)
@@ -201,13 +201,12 @@ test "at the workshop, Ines wants half the tolerance for triple the fee" {
 }
 
 test "b buys only at closing, and once an evening, however much is saved" {
-  var career = Career.new()
-  career.earn(each(20_000, 500_000))
-  var player = Player { ..in_a_career(), app: App.new(1, career) }
+  career = career_at(:roadside, each(20_000, 500_000))
+  var player = Player.new(career: career)
   _ = player.press("b{enter}b{enter}yb{enter}b{enter}")
   expect player.app.career == career
 
-  _ = player.press("{enter}{enter}y{enter}{enter}".repeat(5) + "bbb")
+  _ = player.press(ride_untouched.repeat(5) + "bbb")
   expect player.app.career?.owned == :market_stall
   expect player.app.career?.savings == career.savings - 20_000
 }

@@ -23,17 +23,20 @@ pub const sample_order = Order {
   route: Route { load: 80, terrain: [:lane, :cobbles, :pothole, :lane, :lane] },
 }
 
-// It had $2,000.00 before it bought anything.
-pub fn career_at(premises: Premises) -> Career {
+// Returns a career on its first morning at these premises.
+pub fn career_at(premises: Premises, savings: Int = 200_000) -> Career {
   var career = Career.new()
-  career.earn(200_000)
-  while career.premises != premises {
+  while career.premises != premises and career.offer() is some(offer) {
+    career.earn(offer.price)
     career.buy()
     career.start_next_day()
   }
 
+  career.earn(savings)
   career
 }
+
+pub fn snap_count(wheel: Wheel) -> Int { wheel.spokes.count(spoke => spoke.condition is :snapped) }
 
 // Writes over a file as cp does, so it's still the same file to whoever has it open.
 pub fn write_in_place(path: Path, contents: [u8]) {

@@ -1,10 +1,10 @@
 // These tests look for the game's figures on a narrow screen.
-import extra/term_ui as ui
-import ./app { App }
+import ./app
 import ./career { Career }
 import ./fixtures { career_at }
-import ./player { Player, at_the_stand, enter, escape, in_a_career }
+import ./player { Player, at_the_stand, enter, escape, in_a_career, ride_untouched }
 import ./premises { Premises }
+import ./reading { words }
 
 const smallest = (47, 24)
 
@@ -13,13 +13,13 @@ test "the stand's limits and the ledger's tips are whole at 47 by 24" {
   expect player.press(enter).count("±0.50 mm") == 2
 
   player.make("4 -3, 5 +2, 3 +1, 14 +1")
-  ledger = player.press(enter.repeat(3) + "{enter}{enter}y{enter}{enter}".repeat(5))
+  ledger = player.press(enter.repeat(3) + ride_untouched.repeat(5))
   expect words(ledger).contains("school 0.45 $8.00 $2.00 ")
   expect words(ledger).contains("wrench 10.27 $0.00 $0.00 ")
 }
 
 test "the title line is whole at 47 by 24 after a failed save" {
-  var player = Player { app: App.new(9999, Career.new()), session: ui.Session.new(smallest) }
+  var player = Player.new(9999, smallest, Career.new())
   player.is_unsaved = true
   screen = player.press(enter)
   expect screen.contains("Not saved")
@@ -46,8 +46,6 @@ test "narrowing the screen takes away the gauges, and widening it puts everythin
   expect player.press("") == wide
 }
 
-fn words(screen: Str) -> Text { screen.replace("\n", " ").words().list().join(" ") }
-
 const page_down = "\x1b[6~"
 
 test "on a narrow screen the help begins with its figures, and the rest scrolls" {
@@ -67,7 +65,7 @@ test "on a narrow screen the help begins with its figures, and the rest scrolls"
 
 // Returns the numbers with their signs and marks, and the units and arrows.
 fn figures(text: Str) -> List<Text> {
-  var plain = text.replace("\n", " ")
+  var plain = words(text)
   for gauge in "█▉▊▋▌▍▎▏▐│┃┊".chars { plain = plain.replace("{gauge}", " ") }
 
   plain.words().list().filter_map(word => {
@@ -95,7 +93,7 @@ fn read(screen: Str) -> (List<List<Text>>, List<Text>) {
 // The same game on a screen with room to spare says what the figures are.
 fn expect_whole_figures(edit player: Player, keys: Str) {
   screen = player.press(keys)
-  var roomy = Player { app: player.app, session: ui.Session.new((160, 60)) }
+  var roomy = Player.of(player.app, (160, 60))
   (all_rows, all_others) = read(roomy.press(""))
   (rows, others) = read(screen)
   expect others == all_others and screen.contains("Not saved") == player.is_unsaved
@@ -110,13 +108,6 @@ type Rows = Int where 24 <= it <= 27
 
 // A day's pay takes the most to just under $100,000.00.
 const savings_to_try = [0, 35, 19_999, 59_999, 119_999, 9_950_000]
-
-fn career_with(premises: Premises, savings: Int) -> Career {
-  var career = career_at(premises)
-  while career.savings > 0 { career.pay_for_advice() }
-  career.earn(savings)
-  career
-}
 
 type Work = untouched | trued | meddled([u8; 4])
 
@@ -133,8 +124,8 @@ test "every figure of a day is whole at 47 by 24 or larger" (
   jobs: [Work; 6],
 ) {
   set_time_limit(120s)
-  career = premises.map(place => career_with(place, savings_to_try[wealth % savings_to_try.size]))
-  var player = Player { app: App.new(day, career), session: ui.Session.new(size) }
+  career = premises.map(place => career_at(place, savings_to_try[wealth % savings_to_try.size]))
+  var player = Player.new(day, size, career)
   player.is_unsaved = is_unsaved and career is not none
   for work in jobs {
     expect_whole_figures(edit player, "")
@@ -158,27 +149,19 @@ test "every figure of a day is whole at 47 by 24 or larger" (
 
 // These fill the most rows, with the longest title.
 test "the fullest settlements and closing screens keep their figures" {
-  career = career_with(:workshop, each(119_999, 9_950_000))
-  var player = Player {
-    app: App.new(9999, career),
-    session: ui.Session.new(each(smallest, (80, 24))),
-  }
-
+  career = career_at(:workshop, each(119_999, 9_950_000))
+  var player = Player.new(9999, each(smallest, (80, 24)), career)
   _ = player.press(enter + "<".repeat(each(0, 9, 12)) + "lllllllj".repeat(each(0, 4, 8)))
   player.is_unsaved = true
   expect_whole_figures(edit player, "{enter}y{enter}")
 
-  _ = player.press(enter + "{enter}{enter}y{enter}{enter}".repeat(5))
+  _ = player.press(enter + ride_untouched.repeat(5))
   expect_whole_figures(edit player, "b")
 }
 
 test "the help opens with all its figures, and every box leaves the warning whole" {
-  var player = Player {
-    app: App.new(9999, career_with(:roadside, 9_999_999)),
-    session: ui.Session.new((each(47..=80), 24)),
-  }
-
-  var roomy = Player { app: player.app, session: ui.Session.new((80, 24)) }
+  var player = Player.new(9999, (each(47..=80), 24), career_at(:roadside, 9_999_999))
+  var roomy = Player.of(player.app)
   player.is_unsaved = true
   expect_whole_figures(edit player, enter)
   help = player.press("?")

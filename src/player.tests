@@ -1,9 +1,10 @@
 // Plays the game by its keys, with no terminal, for the tests of several modules.
 import bytes
 import extra/term_ui as ui
-import ./app { App, Snapshot }
+import ./app { App, Day, Snapshot }
 import ./career { Career }
 import ./play
+import ./wheel { Turn }
 
 pub const enter = "\r"
 pub const escape = "\x1b"
@@ -12,11 +13,19 @@ pub const down = "\x1b[B"
 pub const right = "\x1b[C"
 pub const left = "\x1b[D"
 
+// Goes from a customer's arrival to the next screen after their ride, with no work on the wheel.
+pub const ride_untouched = "{enter}{enter}y{enter}{enter}"
+
 // Nothing is saved. With `is_unsaved`, a career plays as if every save had failed.
 pub data Player { app: App, session: ui.Session, is_unsaved: Bool = false }
 
-pub fn Player.new(day: app.Day = 1, size: (Int, Int) = (80, 24)) -> Player {
-  Player { app: App.new(day), session: ui.Session.new(size) }
+pub fn Player.new(day: Day = 1, size: (Int, Int) = (80, 24), career: Career? = none) -> Player {
+  Player.of(App.new(day, career), size)
+}
+
+// Goes on from this game, on a screen of its own.
+pub fn Player.of(take app: App, size: (Int, Int) = (80, 24)) -> Player {
+  Player { app, session: ui.Session.new(size) }
 }
 
 // Returns the text on the screen after these keys.
@@ -60,28 +69,22 @@ pub fn Player.play_perfect_day(edit self) -> Text {
 pub fn Player.come_back(self) -> Player {
   saved = bytes.encode(@app.snapshot() else panic("it isn't a career"))
   snapshot = bytes.try_decode<Snapshot>(saved) else panic("it can't be read")
-  Player {
-    app: App.resume(snapshot) else panic("it was refused"),
-    session: ui.Session.new((80, 24)),
-  }
+  Player.of(App.resume(snapshot) else panic("it was refused"))
 }
 
-pub fn in_a_career(day: app.Day = 1) -> Player {
-  Player { app: App.new(day, Career.new()), session: ui.Session.new((80, 24)) }
-}
+pub fn in_a_career(day: Day = 1) -> Player { Player.new(day, career: Career.new()) }
 
-pub fn at_the_stand() -> Player {
-  var player = Player.new()
-  _ = player.press(enter)
+// Which of the day's six customers, counting from 0.
+pub type CustomerIndex = Int where 0 <= it < 6
+
+// Rides the earlier wheels untouched, and puts this customer's on the stand.
+pub fn at_customer(day: Day, customer: CustomerIndex, career: Career? = none) -> Player {
+  var player = Player.new(day, career: career)
+  _ = player.press(ride_untouched.repeat(customer) + enter)
   player
 }
 
-// Rides the earlier wheels untouched, and puts the next one on the stand.
-pub fn at_customer(day: app.Day, served: Size) -> Player {
-  var player = Player.new(day)
-  _ = player.press("{enter}{enter}y{enter}{enter}".repeat(served) + enter)
-  player
-}
+pub fn at_the_stand() -> Player { at_customer(1, 0) }
 
 // Makes turns such as "1 +1, 3 -2", which tightens spoke 1 once and then loosens spoke 3 twice.
 pub fn Player.make(edit self, turns: Str) {
@@ -90,6 +93,13 @@ pub fn Player.make(edit self, turns: Str) {
     moves = down.repeat((spoke - 1 - @app.selected).floor_mod(16))
     _ = @press(moves + (if count > 0 { right } else { left }).repeat(count.abs()))
   }
+}
+
+// Goes straight to the game's actions, since tests make hundreds of these.
+pub fn Player.make_if_safe(edit self, turn: Turn) {
+  if @app.job.stand.wheel.would_snap(turn) { return }
+  @app.move_by(turn.spoke - @app.selected)
+  @app.change_wheel(:turn(turn.direction))
 }
 
 // Asks for advice, and returns what the screen has after "says to".

@@ -7,7 +7,7 @@ import server/scenarios {
 }
 import ./fixtures { write_in_place }
 import ./main
-import ./player { down }
+import ./player { down, ride_untouched }
 
 fn screen(game: HostProcess) -> Text {
   var pane = tui.Pane.new(80, 24, 0)
@@ -89,7 +89,7 @@ test "after a save fails, every screen says so and q asks, until one works" with
       ("y", "Enter skip"),
       ("\r", "Paid"),
       ("\r", "Osei"),
-      ("\r\ry\r\r".repeat(5), "You took"),
+      (ride_untouched.repeat(5), "You took"),
     ] {
       press(game, keys, part)
       expect screen(game).contains("Not saved")

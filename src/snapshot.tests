@@ -1,5 +1,5 @@
 import ./fixtures { career_at, tighten }
-import ./player { Player, enter, escape, in_a_career }
+import ./player { Player, enter, escape, in_a_career, ride_untouched }
 
 test "I come back to the same spoke, advice, patience and undos" {
   var player = in_a_career()
@@ -58,7 +58,7 @@ test "advice that was showing isn't paid for again" {
 }
 
 test "coming back doesn't allow a second purchase, or change the ledger" {
-  var player = Player { ..in_a_career(), app: App.new(1, career_at(:roadside)) }
+  var player = Player.new(career: career_at(:roadside))
   _ = player.play_perfect_day()
   bought = player.press("b")
   player = player.come_back()
@@ -72,6 +72,7 @@ test "advice to undo is still showing" {
   expect advised.contains("says to undo") and player.press("") == advised
 }
 
+// How many of the day's customers have left.
 type Served = Int where 0 <= it <= 6
 
 // The longer ones snap spokes, slacken them, and get through the day.
@@ -85,12 +86,9 @@ const moves: List<Text> = ["j", "k", "l", "h", "u", "a", "b", "?", "q", "n", "y"
   "{enter}y{enter}{enter}",
 ]
 
-fn career_after(day: Day, premises: Premises, is_broke: Bool, served: Served) -> Player {
-  var career = career_at(premises)
-  while is_broke and career.savings > 0 { career.pay_for_advice() }
-
-  var player = Player { ..in_a_career(), app: App.new(day, career) }
-  _ = player.press("{enter}{enter}y{enter}{enter}".repeat(served))
+fn career_after(day: Day, career: Career, served: Served) -> Player {
+  var player = Player.new(day, career: career)
+  _ = player.press(ride_untouched.repeat(served))
   player
 }
 
@@ -103,7 +101,7 @@ test "after any keys, I come back to the very same game" (
   choices: [u8; 30],
 ) {
   set_time_limit(120s)
-  var player = career_after(day, premises, is_broke, served)
+  var player = career_after(day, career_at(premises, if is_broke { 0 } else { 200_000 }), served)
   for choice in choices {
     _ = player.press(moves[choice % moves.size])
     if player.session.has_quit() { player = player.come_back() }
@@ -116,7 +114,7 @@ test "after any keys, I come back to the very same game" (
 }
 
 fn sample() -> Snapshot {
-  var player = career_after(1, :roadside, false, 1)
+  var player = career_after(1, career_at(:roadside), 1)
   _ = player.press("{enter}la")
   player.app.snapshot() else panic("it isn't a career")
 }
@@ -176,7 +174,7 @@ test "whatever a snapshot has in it, it's refused or can be played" (
   if uses_drawn[7] { saved.notice = drawn.notice }
   if uses_drawn[8] { saved.hidden_advice = drawn.hidden_advice }
 
-  var player = Player { ..in_a_career(), app: App.resume(saved) else return }
+  var player = Player.of(App.resume(saved) else return)
   for choice in choices { expect player.press(moves[choice % moves.size]) succeeds }
   expect player.press("{escape}{enter}{enter}y{enter}b{enter}".repeat(7)) succeeds
 }

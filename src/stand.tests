@@ -1,4 +1,4 @@
-import ./fixtures { even_wheel, loosen, tighten }
+import ./fixtures { even_wheel, loosen, snap_count, tighten }
 
 test "undo goes back through every wheel since the last snap" (turns: List<Turn>) {
   // The first start leads to slack spokes, and the last to snapped ones.
@@ -11,15 +11,11 @@ test "undo goes back through every wheel since the last snap" (turns: List<Turn>
     }
 
     earlier.push(before)
-    if snap_count(stand) > snap_count(before) { earlier.clear() }
+    if snap_count(stand.wheel) > snap_count(before.wheel) { earlier.clear() }
   }
 
   while earlier.pop() is some(expected) { expect stand.undo() is not none and stand == expected }
   expect stand.undo() is none
-}
-
-fn snap_count(stand: Stand) -> Int {
-  stand.wheel.spokes.count(spoke => spoke.condition is :snapped)
 }
 
 test "each spoke's turns are added up" {

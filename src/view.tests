@@ -1,8 +1,12 @@
 // These tests play the game by its keys, with no terminal.
-import ./fixtures { career_at }
+import ./fixtures { career_at, snap_count }
 import ./model { Model }
-import ./player { Player, at_customer, at_the_stand, down, enter, escape, left, right, up }
+import ./player {
+  CustomerIndex, Player, at_customer, at_the_stand, down, enter, escape, left, right, up,
+  ride_untouched,
+}
 import ./premises { Premises }
+import ./reading { beside_picture, between, listed, words }
 import ./rim
 import ./stand { Move }
 import ./wheel { Direction, Turn }
@@ -72,8 +76,8 @@ test "there's a warning before a snap, and no undo after it" {
 
 test "the warning stays up beside advice, and beside an undo" {
   // On day 3, the first advice for Finn's wheel selects a spoke that's at 153.
-  var player = Player.new(3)
-  advised = player.press("{enter}{enter}y{enter}{enter}".repeat(3) + "{enter}a")
+  var player = at_customer(3, 3)
+  advised = player.press("a")
   expect advised.contains("It says to loosen spoke 10.")
   expect advised.contains("Careful! Tightening will snap this spoke.")
 
@@ -94,8 +98,7 @@ test "the stand counts the faults, and describes the chosen spoke" {
 }
 
 test "a rusted spoke won't budge, and trying it takes no time" {
-  var player = Player.new()
-  _ = player.press("{enter}{enter}y{enter}{enter}{enter}")
+  var player = at_customer(1, 1)
   before = player.app.job
   rusted =
     before.stand.wheel.spokes.find_where(spoke => spoke.condition is :rusted) else panic("no rust")
@@ -218,7 +221,7 @@ test "a round can be of one spoke, and is refused when there's none" {
 
 test "the keys for a round do nothing on other screens, or behind a box" {
   var player = Player.new()
-  day = "{enter}{enter}y{enter}{enter}".repeat(6)
+  day = ride_untouched.repeat(6)
   before = player.press(each("", day[..2], day[..3], day[..4], day, "{enter}?", "{enter}q"))
   game = player.app
   expect player.press(each("<", ">")) == before and player.app == game
@@ -233,8 +236,7 @@ test "the stand doesn't promise that a slack spoke will pull the rim" {
 }
 
 test "all the spokes fit at 80 by 24, however many figures are out" {
-  var player = Player.new(19)
-  _ = player.press("{enter}{enter}y{enter}{enter}".repeat(2) + enter)
+  var player = at_customer(19, 2)
   screen = player.press("hhhhhkhhhhhhhhh")
   expect screen.contains("\n  1 L ") and screen.contains("\n>16  R")
   expect screen.contains("11 in tension, 11 in wobble, 10 in roundness.")
@@ -288,34 +290,13 @@ test "the ride says where a spoke snapped or went slack" {
   expect lines[5].ends_with("PING! 1 snapped") and lines[6].ends_with("1 slack")
 }
 
-// Returns the words to the right of the picture as one line, since they're wrapped to fit there.
-fn beside_picture(screen: Str) -> Text {
-  var words = ""
-  for line in screen.lines() {
-    for column, char in line.char_list() {
-      if column > 40 { words.push_char(char) }
-    }
-
-    words.push(' ')
-  }
-
-  words.words().list().join(" ")
-}
-
-// Returns the numbers in the settlement's list that ends with these words.
-fn listed(screen: Str, ending: Str) -> List<Int> {
-  (before, some(_)) = beside_picture(screen).cut_text(ending) else return []
-  (_, some(list)) = before.cut_last('.') else panic("a list follows a sentence")
-  list.replace(",", "").words().filter_map(word => word.to_int())
-}
-
 test "the settlement says where the rim was worst, and lists the spokes that failed" {
-  (served, findings) = each(
+  (customer, findings) = each(
     (0, "wobble at spoke 4. “"),
     (2, "wobble at spoke 1. Spokes 1, 2, 4, 6, 8, 10, 11, 12, 13, 14 and 15 went slack. “"),
     (3, "wobble at spoke 14. Spokes 4, 7, 10 and 14 snapped. “"),
   )
-  var player = at_customer(1, served)
+  var player = at_customer(1, customer)
   expect beside_picture(player.ride()).contains(findings)
 }
 
@@ -359,8 +340,7 @@ test "the ride goes by a leg at a time, and the wheel can't be touched" {
 test "after six customers the stand closes, and opens again the next day" {
   (day, next_day) = each((1, 2), (9999, 1))
   var player = Player.new(day)
-  expect player.press("{enter}{enter}y{enter}{enter}".repeat(6))
-    .contains("You took $0.00 of a possible $150.00")
+  expect player.press(ride_untouched.repeat(6)).contains("You took $0.00 of a possible $150.00")
   expect player.press(enter).contains("Day {next_day} · Customer 1 of 6")
 }
 
@@ -420,7 +400,7 @@ test "q asks during a ride, at a settlement and at a later arrival" {
 
 test "with nothing to lose, q quits at once, even from the help" {
   var player = Player.new()
-  day = "{enter}{enter}y{enter}{enter}".repeat(6)
+  day = ride_untouched.repeat(6)
   _ = player.press(each("", day, day + enter))
   _ = player.press(each("q", "?q"))
   expect player.session.has_quit()
@@ -428,7 +408,7 @@ test "with nothing to lose, q quits at once, even from the help" {
 
 test "no single key ends a day that's begun, on any screen or in any box" {
   set_time_limit(120s)
-  day = "{enter}{enter}y{enter}{enter}".repeat(6)
+  day = ride_untouched.repeat(6)
   played = each(0..=day.size)
   has_begun = 0 < played < day.size
   var start = Player.new()
@@ -437,7 +417,7 @@ test "no single key ends a day that's begun, on any screen or in any box" {
   // This is every ASCII key but Ctrl-C, and the arrows.
   characters = List.filled_by(128, code => "{Char(u8(code))}").filter(key => key != "\x03")
   for key in characters + [up, down, left, right] {
-    var player = Player { app: start.app, session: ui.Session.new((80, 24)) }
+    var player = Player.of(start.app)
     screen = player.press(key)
     expect player.session.has_quit()
       == if is_asking { key == "y" } else { key == "q" and not has_begun }
@@ -620,7 +600,7 @@ test "the ledger has each customer's runout, pay and tip" {
   player.true_the_wheel()
   trued = look.millimeters(rim.runout(player.app.job.stand.wheel.shape()))
   _ = player.ride()
-  screen = player.press(enter + "{enter}{enter}y{enter}{enter}".repeat(4))
+  screen = player.press(enter + ride_untouched.repeat(4))
   expect screen.lines()[4..13] == [
     "Customer                Worst mm     Paid      Tip",
     "Nell, late for school       0.96    $4.35    $0.00",
@@ -644,11 +624,7 @@ test "my reputation goes by my share of what the day could have paid" {
   (first, last) = perfect
   var player = Player.new()
   for index in 0..6 {
-    if first <= index <= last {
-      player.serve_perfectly()
-    } else {
-      _ = player.press("{enter}{enter}y{enter}{enter}")
-    }
+    if first <= index <= last { player.serve_perfectly() } else { _ = player.press(ride_untouched) }
   }
 
   screen = player.press("")
@@ -670,7 +646,6 @@ test "a perfect day takes all that's possible" {
   expect screen.contains("just to watch you work")
 }
 
-type Served = Int where 0 <= it < 6
 type Presses = Int where 1 <= it <= 14
 
 table Action | key: Str {
@@ -705,11 +680,6 @@ fn mark(is_out: Bool) -> Str {
 
 fn fault_figure(microns: Int, signs: [Str; 3], tolerance: Int) -> Text {
   "{signs[microns.sign() + 1]}{look.millimeters(microns)}{mark(microns.abs() > tolerance)}"
-}
-
-// Returns what a line has between two columns, without its spaces.
-fn between(line: Str, from: Size, to: Size) -> Text {
-  line.char_list()[from..to].map(char => "{char}").join("").replace(" ", "")
 }
 
 fn expect_stand(screen: Str, model: Model) {
@@ -760,17 +730,16 @@ fn expect_ride_and_takings(edit player: Player, model: Model) {
 // A wheel that's trued first ends up near the tolerance, where the pay and the tip are decided.
 test "the screens agree with a plain model of a repair" (
   day: app.Day,
-  served: Served,
+  customer: CustomerIndex,
   premises: Premises?,
   is_trued_first: Bool,
   actions: List<(Action, Presses)>,
 ) {
   set_time_limit(120s)
-  var player = Player { ..Player.new(), app: App.new(day, premises.map(place => career_at(place))) }
-  _ = player.press("{enter}{enter}y{enter}{enter}".repeat(served) + enter)
+  var player = at_customer(day, customer, premises.map(place => career_at(place)))
 
   // The model starts from the roadside's job, and works out other terms for itself.
-  job = at_customer(day, served).app.job
+  job = at_customer(day, customer).app.job
   var model = Model.new(job.customer.order, job.stand.wheel, job.patience)
   if premises is some(place) { model.move_to(place.name) }
 
@@ -798,15 +767,14 @@ type Interlude = act(Action) | open_help | come_back
 
 test "whatever comes between, advice costs once for each change of the wheel, as in the model" (
   day: app.Day,
-  served: Served,
+  customer: CustomerIndex,
   is_career: Bool,
   is_tight: Bool,
   interludes: [[Interlude?; 2]; 8],
 ) {
   set_time_limit(120s)
   career = if is_career { some(career_at(:roadside)) } else { none }
-  var player = Player { ..Player.new(), app: App.new(day, career) }
-  _ = player.press("{enter}{enter}y{enter}{enter}".repeat(served) + enter)
+  var player = at_customer(day, customer, career)
   job = player.app.job
   var model = Model.new(job.customer.order, job.stand.wheel, job.patience)
   model.savings = career?.savings else 0
@@ -839,23 +807,16 @@ test "whatever comes between, advice costs once for each change of the wheel, as
   }
 }
 
-// Goes straight to the game's actions, since tests make hundreds of these.
-fn Player.make_if_safe(edit self, turn: Turn) {
-  if @app.job.stand.wheel.would_snap(turn) { return }
-  @app.move_by(turn.spoke - @app.selected)
-  @app.change_wheel(:turn(turn.direction))
-}
-
 type TurnsToGo = Int where 1 <= it <= 7
 
 test "wherever advice has led, the model finds no shorter way within five turns" (
   day: app.Day,
-  served: Served,
+  customer: CustomerIndex,
   meddling: [Turn; 6],
   turns_to_go: TurnsToGo,
 ) {
   set_time_limit(120s)
-  var player = at_customer(day, served)
+  var player = at_customer(day, customer)
   for turn in meddling { player.make_if_safe(turn) }
 
   undone = min(turns_to_go, player.follow_advice().size)
@@ -868,12 +829,12 @@ test "wherever advice has led, the model finds no shorter way within five turns"
 
 test "advice gives the fewest undos that will do, and then trues the wheel without a snap" (
   day: app.Day,
-  served: Served,
+  customer: CustomerIndex,
   last: rim.Position,
   meddling: List<Turn>,
 ) {
   set_time_limit(120s)
-  var player = at_customer(day, served)
+  var player = at_customer(day, customer)
 
   // Advice is stuck once two neighbors would each snap if the other were loosened.
   for _ in 0..20 {
@@ -890,13 +851,13 @@ test "advice gives the fewest undos that will do, and then trues the wheel witho
 
 test "the same goes for a wheel that has had rounds, each of which is one undo" (
   day: app.Day,
-  served: Served,
+  customer: CustomerIndex,
   first_rounds: Presses,
   direction: Direction,
   meddling: List<(Move, Presses)>,
 ) {
   set_time_limit(120s)
-  var player = at_customer(day, served)
+  var player = at_customer(day, customer)
   for _ in 0..3 * first_rounds { player.app.change_wheel(:round(direction)) }
   for (move, presses) in meddling.first_items(8) {
     for _ in 0..presses {
@@ -926,35 +887,31 @@ fn expect_advice_to_true_it(edit player: Player) {
   }
 
   _ = player.follow_advice()
-  expect player.press("").contains("Ready to ride.") and snap_count(player.app) == 0
+  expect player.press("").contains("Ready to ride.") and snap_count(player.app.job.stand.wheel) == 0
 }
 
 // Finds out by making the turn on a copy, so it doesn't share a mistake with the warning.
 fn Player.would_lose_a_spoke(self, direction: Direction) -> Bool {
   var trial = copy @app
   trial.change_wheel(:turn(direction))
-  snap_count(trial) > snap_count(@app)
-}
-
-fn snap_count(game: App) -> Int {
-  game.job.stand.wheel.spokes.count(spoke => spoke.condition is :snapped)
+  snap_count(trial.job.stand.wheel) > snap_count(@app.job.stand.wheel)
 }
 
 fn expect_warnings(edit player: Player, keys: Str) {
   // A narrow screen wraps the warning.
-  words = player.press(keys).replace("\n", " ").words().list().join(" ")
-  expect words.contains("Tightening will snap") == player.would_lose_a_spoke(:tighten)
-  expect words.contains("Loosening will snap") == player.would_lose_a_spoke(:loosen)
+  said = words(player.press(keys))
+  expect said.contains("Tightening will snap") == player.would_lose_a_spoke(:tighten)
+  expect said.contains("Loosening will snap") == player.would_lose_a_spoke(:loosen)
 }
 
 test "whatever was pressed last, the stand warns of just the turns that would snap a spoke" (
   day: app.Day,
-  served: Served,
+  customer: CustomerIndex,
   choices: [u8; 30],
 ) {
   set_time_limit(120s)
   var player = Player.new(day, each((80, 24), (48, 14)))
-  _ = player.press("{enter}{enter}y{enter}{enter}".repeat(served) + enter)
+  _ = player.press(ride_untouched.repeat(customer) + enter)
 
   // Go around the wheel tightening, until most spokes are close to snapping.
   for _ in 0..16 * rim.spoke_count {
