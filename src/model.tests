@@ -1,5 +1,6 @@
-// A slow, plain version of one repair, for view.tests to compare the game with. It takes its rules
-// from NOTES.md, and must not call the game's code or use its constants, or it would share a slip.
+// A slow, plain version of one repair, for against_model.tests to compare the game with. It takes
+// its rules from README.md and NOTES.md, and must not call the game's code or use its constants, or
+// it would share a slip.
 import ./order { Order }
 import ./rim { Shape }
 import ./wheel { Spoke, Wheel }

@@ -28,6 +28,9 @@ pub fn Player.of(take app: App, size: (Int, Int) = (80, 24)) -> Player {
   Player { app, session: ui.Session.new(size) }
 }
 
+// How many times a generated test presses one key.
+pub type Presses = Int where 1 <= it <= 14
+
 // Returns the text on the screen after these keys.
 pub fn Player.press(edit self, keys: Str) -> Text {
   @session.send_keys(keys, uses_alt: false)
@@ -85,6 +88,12 @@ pub fn at_customer(day: Day, customer: CustomerIndex, career: Career? = none) ->
 }
 
 pub fn at_the_stand() -> Player { at_customer(1, 0) }
+
+// Returns the screen after these keys, at the first stand of day 1.
+pub fn stand_after(keys: Str) -> Text {
+  var player = at_the_stand()
+  player.press(keys)
+}
 
 // Makes turns such as "1 +1, 3 -2", which tightens spoke 1 once and then loosens spoke 3 twice.
 pub fn Player.make(edit self, turns: Str) {
