@@ -1,5 +1,4 @@
-// These tests play the same keys on the game and on the plain model in model.tests, and compare
-// them.
+// These tests play the same keys on the game and on the plain model, and compare the two.
 import ./app
 import ./fixtures { career_at }
 import ./look

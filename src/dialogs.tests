@@ -1,5 +1,4 @@
-// These tests open and close the boxes by the game's keys. play.tests has the question about
-// quitting.
+// These tests open and close the boxes by the game's keys. Quitting is in play.tests.
 import ./player { at_the_stand, enter, escape, stand_after }
 
 test "a wheel that isn't ready goes back only after y" {
