@@ -3,6 +3,7 @@ import extra/term_ui as ui
 import ./app { App, Dialog }
 import ./career
 import ./job
+import ./layout { Layout, full_width }
 import ./look
 import ./shortcut
 import ./wheel
@@ -55,24 +56,20 @@ const career_lessons: List<(Text, Text)> = [
 const question_width = 50
 
 // Returns whether q was pressed. While a box is open, it takes all the keys.
-pub fn show(edit app: App, dialog: Dialog, is_unsaved: Bool) -> Bool {
+pub fn show(edit app: App, dialog: Dialog, is_unsaved: Bool, layout: Layout) -> Bool {
   // The help covers the title line, which is where the other screens say so.
-  warning = if is_unsaved { " · Not saved" } else { "" }
+  warning = if is_unsaved { " · {look.unsaved_warning}" } else { "" }
   work = if app.career is none { "today's" } else { "unsaved" }
   (title, width, gap): (Text, Size, Size) = match dialog {
-    :help => ("How to true a wheel{warning}", look.full_width, 0)
+    :help => ("How to true a wheel{warning}", full_width, 0)
     :confirm_ride => ("Ride it anyway?", question_width, 1)
     :confirm_quit => ("Quit and lose {work} work?", question_width, 0)
   }
 
-  var is_narrow = false, is_quit_pressed = false
-  if dialog is :help {
-    ui.with_size(height: :fixed(0), (columns, _) => { is_narrow = columns < look.full_width })
-  }
-
+  var is_quit_pressed = false
   ui.dialog(dialog.name, title, width: :fixed(width), gap: gap, () => {
     match dialog {
-      :help => help(edit app, is_narrow)
+      :help => help(edit app, layout)
       :confirm_ride => confirm_ride(edit app)
       :confirm_quit => confirm_quit(edit app)
     }
@@ -84,9 +81,8 @@ pub fn show(edit app: App, dialog: Dialog, is_unsaved: Bool) -> Bool {
   is_quit_pressed
 }
 
-fn help(edit app: App, is_narrow: Bool) {
-  // On a narrow screen the lessons scroll, so their figures come first.
-  if is_narrow { summary(app) }
+fn help(edit app: App, layout: Layout) {
+  if layout.has_help_summary { summary(app) }
 
   // With a career's lessons, this fills all 24 rows.
   shown = if app.career is none { lessons } else { lessons + career_lessons }

@@ -1,9 +1,9 @@
-// The styles, sizes and number formats that all the screens share.
+// The styles, words and number formats that all the screens share.
 import extra/tui { Style }
 import ./order { Cents }
 
-// A screen with fewer columns than this is laid out more tightly. Its figures fit down to 47.
-pub const full_width = 80
+// Every screen says this after a career's save has failed.
+pub const unsaved_warning = "Not saved"
 
 pub const good = Style { color: :green }
 pub const poor = Style { color: :yellow }

@@ -5,6 +5,7 @@ import ./app { App, LegsRidden }
 import ./career { Career }
 import ./inspection { inspect }
 import ./job { Job, Receipt }
+import ./layout { Layout, ledger_name_width }
 import ./look { millimeters, money }
 import ./order { Order }
 import ./picture
@@ -15,14 +16,14 @@ import ./wheel { Wheel }
 
 const leg_time = 1s
 
-// A shorter screen, or a narrow one, leaves the picture out to make room for the words.
+// With fewer rows than this for them both, the picture is left out to make room for the words.
 const rows_for_picture = 17
 
-pub fn show_arrival(job: Job, career: Career?) {
+pub fn show_arrival(job: Job, career: Career?, layout: Layout) {
   order = job.customer.order
   wheel = job.stand.wheel
   rusted = wheel.spokes.count(spoke => spoke.condition is :rusted)
-  beside_picture(wheel.shape(), wheel.tensions(), order, () => {
+  beside_picture(wheel.shape(), wheel.tensions(), order, layout, () => {
     ui.label(job.customer.name, style: look.strong)
     ui.text("“{job.customer.story}”")
     ui.column(() => {
@@ -45,23 +46,16 @@ fn fact(name: Str, value: Str) {
   })
 }
 
-fn beside_picture(shape: Shape, tensions: Tensions, order: Order, children: fn()) {
+fn beside_picture(shape: Shape, tensions: Tensions, order: Order, layout: Layout, children: fn()) {
   style = look.fault_style(rim.runout(shape), order.tolerance)
-  ui.with_size((columns, rows) => ui.row(gap: 1, padding: margins(columns), () => {
-    if columns >= look.full_width and rows >= rows_for_picture {
-      picture.show(shape, tensions, style)
-    }
+  ui.with_size((_, rows) => ui.row(gap: 1, padding: (0, layout.margin_rows), () => {
+    if layout.has_picture and rows >= rows_for_picture { picture.show(shape, tensions, style) }
 
     ui.column(width: :fill, gap: 1, children)
   }))
 }
 
-// On a narrow screen, the words that wrap need the blank rows at the top and the bottom.
-fn margins(columns: Size) -> (Size, Size) {
-  (0, if columns >= look.full_width { 1 } else { 0 })
-}
-
-pub fn show_ride(edit app: App, legs_ridden: LegsRidden) {
+pub fn show_ride(edit app: App, legs_ridden: LegsRidden, layout: Layout) {
   order = app.job.customer.order
   wheel = app.job.stand.wheel
   receipt = app.job.receipt()
@@ -73,7 +67,7 @@ pub fn show_ride(edit app: App, legs_ridden: LegsRidden) {
     (wheel.shape(), wheel.tensions())
   }
 
-  beside_picture(shape, tensions, order, () => {
+  beside_picture(shape, tensions, order, layout, () => {
     ui.label(app.job.customer.name, style: look.strong)
     ui.column(() => {
       runout_line("Loaded {order.route.load} kg", wheel.shape(), order, "")
@@ -139,23 +133,25 @@ table parting_words(percent_paid: Int) -> Str {
   else    => "I'll walk, thanks."
 }
 
-pub fn show_closing(edit app: App) {
+pub fn show_closing(edit app: App, layout: Layout) {
   customers = app.customers()
   possible = customers.sum(customer => customer.order.fee + customer.order.tip())
-  ui.with_size((columns, _) => ui.column(height: :fill, gap: 1, padding: margins(columns), () => {
+
+  // `with_size` takes only the rows that are left, so on a very short screen the keys keep theirs.
+  ui.with_size((_, _) => ui.column(height: :fill, gap: 1, padding: (0, layout.margin_rows), () => {
     is_indoors = app.career?.premises is some(:workshop | :own_shop)
     ui.text(
       "The sun goes down, and you {if is_indoors { "lock up" } else { "fold up the stand" }}."
     )
     ui.column(() => {
-      ui.label(ledger_line("Customer", ["Worst mm", "Paid", "Tip"], columns), style: look.strong)
+      ui.label(ledger_line("Customer", ["Worst mm", "Paid", "Tip"], layout), style: look.strong)
       for index, payment in app.payments {
         customer = customers[index]
         worst = payment.worst_runout
         line = ledger_line(
           customer.name,
           [millimeters(worst), money(payment.pay), money(payment.tip)],
-          columns,
+          layout,
         )
         ui.label(line, style: look.fault_style(worst, customer.order.tolerance))
       }
@@ -195,9 +191,9 @@ table pitch(premises: Premises) -> Str {
   :own_shop     => "The same terms as the workshop, with your name over the door."
 }
 
-fn ledger_line(name: Str, figures: [Text], columns: Size) -> Text {
-  figure_width = if columns >= look.full_width { 9 } else { 8 }
-  name.pad_end(23) + figures.map(figure => figure.pad_start(figure_width)).join("")
+fn ledger_line(name: Str, figures: [Text], layout: Layout) -> Text {
+  padded = figures.map(figure => figure.pad_start(layout.ledger_figure_width))
+  name.pad_end(ledger_name_width) + padded.join("")
 }
 
 table reputation(percent_taken: Int) -> Str {

@@ -1,5 +1,6 @@
 // The table of spokes, with a figure and a gauge each for tension, wobble and roundness.
 import extra/tui { Frame, Run, Style }
+import ./layout { Layout }
 import ./look
 import ./order { Order, Tolerance }
 import ./ride { SafeRange }
@@ -20,10 +21,15 @@ const tolerated_cells = 2
 const noticeable_change = 30
 
 // The arrows beside the figures compare the wheel on the stand with `previous`.
-pub fn draw(edit frame: Frame, stand: Stand, previous: Wheel, order: Order, selected: Position) {
-  // A narrow screen gets the figures without their gauges.
-  has_gauges = frame.columns >= look.full_width
-  draw_headings(edit frame, order, has_gauges)
+pub fn draw(
+  edit frame: Frame,
+  stand: Stand,
+  previous: Wheel,
+  order: Order,
+  selected: Position,
+  layout: Layout,
+) {
+  draw_headings(edit frame, order, layout)
 
   safe = order.route.safe_range()
   shape = stand.wheel.shape()
@@ -44,14 +50,10 @@ pub fn draw(edit frame: Frame, stand: Stand, previous: Wheel, order: Order, sele
     ]
 
     frame.put_row(0, row, [spoke_label(stand, at, at == selected)])
-    for index, column in column_starts(has_gauges) {
-      frame.put_row(column, row, cells[index].runs(at == selected, has_gauges))
+    for index, column in layout.column_starts {
+      frame.put_row(column, row, cells[index].runs(at == selected, layout.has_gauges))
     }
   }
-}
-
-fn column_starts(has_gauges: Bool) -> [Int; 3] {
-  if has_gauges { [16, 33, 57] } else { [16, 28, 38] }
 }
 
 // On a short screen, the table scrolls to keep the selected spoke near the middle.
@@ -60,7 +62,7 @@ fn first_visible(selected: Position, rows: Int) -> Position {
   (selected - shown / 2).clamp(0, spoke_count - shown)
 }
 
-fn draw_headings(edit frame: Frame, order: Order, has_gauges: Bool) {
+fn draw_headings(edit frame: Frame, order: Order, layout: Layout) {
   safe = order.route.safe_range()
   limit = "±{look.millimeters(order.tolerance)} mm"
   titles = ["Tension", "Wobble", "Roundness"]
@@ -70,7 +72,7 @@ fn draw_headings(edit frame: Frame, order: Order, has_gauges: Bool) {
 
   // The stand's line of keys has no room for these.
   frame.put(1, 1, "< > turn all", look.faint)
-  for index, column in column_starts(has_gauges) {
+  for index, column in layout.column_starts {
     frame.put(column, 0, titles[index], look.strong)
     frame.put(column, 1, targets[index], look.faint)
   }

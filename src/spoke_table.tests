@@ -2,7 +2,7 @@ import ./fixtures { even_wheel, loosen, sample_order, tighten }
 
 fn table_lines(stand: Stand, size: (Int, Int), selected: Position = 0) -> List<Text> {
   var frame = Frame.new(size)
-  draw(edit frame, stand, even_wheel(100), sample_order, selected)
+  draw(edit frame, stand, even_wheel(100), sample_order, selected, Layout.for_width(frame.columns))
   text = frame.text()
   text.lines().map(line => "{line.trim_end()}")
 }

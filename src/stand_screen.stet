@@ -4,12 +4,13 @@ import extra/tui { Run }
 import ./app { App, Notice }
 import ./career { Career, advice_price }
 import ./job { Job }
+import ./layout { Layout }
 import ./look
 import ./rim { Position }
 import ./spoke_table
 import ./wheel { Turn, Wheel }
 
-pub fn show(edit app: App) {
+pub fn show(edit app: App, layout: Layout) {
   customer_line(app.job)
   ui.canvas((edit frame) => {
     spoke_table.draw(
@@ -18,6 +19,7 @@ pub fn show(edit app: App) {
       app.previous_wheel,
       app.job.customer.order,
       app.selected,
+      layout,
     )
   })
 

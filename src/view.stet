@@ -3,29 +3,36 @@ import extra/term_ui as ui
 import ./app { App }
 import ./customers
 import ./dialogs
+import ./layout { Layout }
 import ./look
 import ./roadside_screens
 import ./stand_screen
 
 // Returns whether q was pressed, which play.stet answers.
 pub fn show(edit app: App, is_unsaved: Bool) -> Bool {
-  title_line(app, is_unsaved)
-  match app.scene {
-    :arrival => roadside_screens.show_arrival(app.job, app.career)
-    :stand => stand_screen.show(edit app)
-    :ride(legs_ridden) => roadside_screens.show_ride(edit app, legs_ridden)
-    :closing => roadside_screens.show_closing(edit app)
-  }
+  var is_quit_pressed = false
+  ui.with_size((columns, _) => {
+    layout = Layout.for_width(columns)
+    title_line(app, is_unsaved, columns)
+    match app.scene {
+      :arrival => roadside_screens.show_arrival(app.job, app.career, layout)
+      :stand => stand_screen.show(edit app, layout)
+      :ride(legs_ridden) => roadside_screens.show_ride(edit app, legs_ridden, layout)
+      :closing => roadside_screens.show_closing(edit app, layout)
+    }
 
-  if ui.is_pressed(:enter) { app.go_on() }
-  if ui.is_pressed(:char('?')) { app.dialog = :help }
-  match app.dialog {
-    some(dialog) => dialogs.show(edit app, dialog, is_unsaved)
-    none => ui.is_pressed(:char('q'))
-  }
+    if ui.is_pressed(:enter) { app.go_on() }
+    if ui.is_pressed(:char('?')) { app.dialog = :help }
+    is_quit_pressed = match app.dialog {
+      some(dialog) => dialogs.show(edit app, dialog, is_unsaved, layout)
+      none => ui.is_pressed(:char('q'))
+    }
+  })
+
+  is_quit_pressed
 }
 
-fn title_line(app: App, is_unsaved: Bool) {
+fn title_line(app: App, is_unsaved: Bool, columns: Size) {
   progress = if app.scene is :closing {
     "Closed"
   } else {
@@ -39,15 +46,15 @@ fn title_line(app: App, is_unsaved: Bool) {
   }
 
   status = "Day {app.day} · {progress} · {money}"
-  warning = "Not saved"
 
-  // The name may shrink to one column. If that isn't enough, the status gets a row of its own.
-  needed = 2 + status.char_count() + if is_unsaved { warning.size + 1 } else { 0 }
-  ui.with_size(height: :fit, (columns, _) => {
-    is_one_row = columns >= min(needed, look.full_width)
+  // The name may shrink to one column and its gap. If that isn't enough, the status gets a row of
+  // its own.
+  warning_width = if is_unsaved { look.unsaved_warning.size + 1 } else { 0 }
+  is_one_row = 2 + warning_width + status.char_count() <= columns
+  ui.column(() => {
     ui.row(gap: 1, () => {
       ui.label("TRUE THE WHEEL", style: look.accent, width: :fill)
-      if is_unsaved { ui.label(warning, style: look.alarm) }
+      if is_unsaved { ui.label(look.unsaved_warning, style: look.alarm) }
       if is_one_row { ui.label(status, style: look.faint) }
     })
 
