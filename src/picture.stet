@@ -3,7 +3,9 @@
 import math { tau }
 import extra/term_ui as ui
 import extra/tui { Frame, Style }
+import ./layout { Layout }
 import ./look
+import ./order { Order }
 import ./rim { Shape, Tensions, around, spoke_count }
 
 const columns = 40
@@ -25,7 +27,20 @@ const seconds_per_revolution = 4.0
 // How many dots of rim are drawn from one spoke to the next.
 const rim_steps = 20
 
-pub fn show(shape: Shape, tensions: Tensions, style: Style) {
+// With fewer rows than this to share with the words, the picture is left out.
+const least_rows = 17
+
+// Shows the picture to the left of `words`, if there's room for it.
+pub fn show_beside(shape: Shape, tensions: Tensions, order: Order, layout: Layout, words: fn()) {
+  style = look.fault_style(rim.runout(shape), order.tolerance)
+  ui.with_size((_, free_rows) => ui.row(gap: 1, padding: (0, layout.margin_rows), () => {
+    if layout.has_picture and free_rows >= least_rows { show(shape, tensions, style) }
+
+    ui.column(width: :fill, gap: 1, words)
+  }))
+}
+
+fn show(shape: Shape, tensions: Tensions, style: Style) {
   _ = ui.every("spin", frame_time)
   spin = tau * ui.elapsed().float_seconds() / seconds_per_revolution
   ui.canvas(width: :fixed(columns), height: :fixed(rows + 1), (edit frame) => {

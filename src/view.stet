@@ -1,11 +1,13 @@
 // Chooses the screen for the scene, and handles the keys that work on every screen.
 import extra/term_ui as ui
 import ./app { App }
+import ./arrival_screen
+import ./closing_screen
 import ./customers
 import ./dialogs
 import ./layout { Layout }
 import ./look
-import ./roadside_screens
+import ./ride_screen
 import ./stand_screen
 
 // Returns whether q was pressed, which play.stet answers.
@@ -15,10 +17,10 @@ pub fn show(edit app: App, is_unsaved: Bool) -> Bool {
     layout = Layout.for_width(columns)
     title_line(app, is_unsaved, columns)
     match app.scene {
-      :arrival => roadside_screens.show_arrival(app.job, app.career, layout)
+      :arrival => arrival_screen.show(app.job, app.career, layout)
       :stand => stand_screen.show(edit app, layout)
-      :ride(legs_ridden) => roadside_screens.show_ride(edit app, legs_ridden, layout)
-      :closing => roadside_screens.show_closing(edit app, layout)
+      :ride(legs_ridden) => ride_screen.show(edit app, legs_ridden, layout)
+      :closing => closing_screen.show(edit app, layout)
     }
 
     if ui.is_pressed(:enter) { app.go_on() }
