@@ -4,7 +4,6 @@ import ./app { App }
 import ./career { Career }
 import ./layout { Layout, ledger_name_width }
 import ./look { millimeters, money }
-import ./premises { Premises }
 
 pub fn show(edit app: App, layout: Layout) {
   customers = app.customers()
@@ -46,7 +45,7 @@ fn prospects(career: Career) {
   } else if career.offer() is some(offer) {
     ui.column(() => {
       ui.text("For sale: {offer.title}, at {money(offer.price)}.", style: look.strong)
-      ui.text(pitch(offer))
+      ui.text(offer.pitch())
     })
 
     if career.fell_short and career.savings < offer.price {
@@ -55,13 +54,6 @@ fn prospects(career: Career) {
   } else {
     ui.text("You've bought {career.owned.title}, and open there tomorrow.", style: look.good)
   }
-}
-
-table pitch(premises: Premises) -> Str {
-  :roadside     => "The passing trade."
-  :market_stall => "Double the fees, for three quarters of the tolerance and 5 turns less patience."
-  :workshop     => "Triple the roadside's fees, for half its tolerance and 10 turns less patience."
-  :own_shop     => "The same terms as the workshop, with your name over the door."
 }
 
 fn ledger_line(name: Str, figures: [Text], layout: Layout) -> Text {

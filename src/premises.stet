@@ -12,6 +12,17 @@ pub table Premises | title: Str | price: Cents | fee_times: Int | tolerance_quar
   own_shop     | "your own shop"    | 120_000 | 3 | 2 | 10
 }
 
+// Puts the figures above into words, for premises that are for sale. The roadside never is.
+pub fn Premises.pitch(self) -> Text {
+  patience = "{@haste} turns less patience"
+  match self {
+    :market_stall => "Double the fees, for three quarters of the tolerance and {patience}."
+    :workshop => "Triple the roadside's fees, for half its tolerance and {patience}."
+    :own_shop => "The same terms as the workshop, with your name over the door."
+    :roadside => never
+  }
+}
+
 pub fn Premises.next(self) -> Premises? {
   match self {
     :roadside => :market_stall

@@ -12,3 +12,17 @@ test "each premises has its own fees and tolerances" {
     expect order.fee == 100 * dollars[index] and order.tolerance == microns[index]
   }
 }
+
+test "a pitch's words agree with the figures" {
+  premises = each(Premises.market_stall, Premises.workshop)
+  multiples = Map.of_pairs([(2, "Double "), (3, "Triple ")])
+  shares = Map.of_pairs([(2, "for half "), (3, "for three quarters ")])
+  expect premises.pitch().starts_with(multiples[premises.fee_times])
+  expect premises.pitch().contains(shares[premises.tolerance_quarters])
+}
+
+test "the shop has the workshop's terms, as its pitch says" {
+  (shop, workshop) = (Premises.own_shop, Premises.workshop)
+  expect shop.welcome(customers.all[0]) == workshop.welcome(customers.all[0])
+  expect shop.haste == workshop.haste
+}
