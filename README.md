@@ -86,11 +86,11 @@ The game won't start, and exits with 1, if FILE can't be read or created, isn't 
 - **Tightening a spoke** pulls the rim there to its side and toward the hub, and slackens each neighbor that's pulling. Loosening does the reverse. This leaves out a turn that snaps a spoke, and one that takes up or lets out slack, which can move the rim the other way or not at all.
 - **A round** snaps nothing. It leaves the same wheel and wait as its turns made singly, in any order in which none is refused or snaps a spoke.
 - **A rusted or snapped spoke** is never turned or mended, and no spoke snaps on the stand at 160 or less.
-- **An advised turn** snaps nothing, and isn't paid for twice. If a wheel has all its spokes and is one to five safe turns from ready, advice leaves it one turn nearer.
+- **An advised turn** snaps nothing, and isn't paid for again until the wheel changes or the customer leaves. If a wheel has all its spokes and is one to five single turns from ready, with none refused and no snap, advice leaves it one turn nearer.
 - **Savings** never go below zero, and change only by pay, tips, advice and purchases. You can buy only the next premises, once an evening, and their terms start in the morning.
-- **A resumed career** has the day, savings, premises, screen, payments, wait and paid advice that were read from its file.
+- **A resumed career** has the day, savings, premises, screen, payments, wait and paid advice that were read from its file. Saving and reading them is only tested, and so is bringing back the wheel.
 
-Some rules are checked as the game runs instead. It draws wheels until one is too bent to earn anything. More than five turns from ready, it names a turn only after checking that its cure would true the wheel. It checks a file's checksum, moves and counts, and it stops at an overflow or a bad index.
+Some rules are checked as the game runs instead. It draws wheels until one is too bent to earn anything. More than five turns from ready, it names a turn only after checking that its cure would true the wheel. It also checks a file's checksum, moves and counts, and it checks for overflows and bad indexes.
 
 ## What's only tested
 `stet test --scripts` runs the tests, which are all that cover the following.
@@ -98,7 +98,7 @@ Some rules are checked as the game runs instead. It draws wheels until one is to
 - **The wheels.** All six wheels of all 9,999 days do arrive, and have advice when they do.
 - **The figures.** These are how far a turn moves the tensions and the rim, that a spoke does snap above 160, what the road does, what a partly trued wheel earns, the day's takings, the table of premises and how a career starts.
 - **Advice from further out.** Following it trues any wheel that has all its spokes, and it asks for the fewest undos that will do. The same wheel always gets the same turn.
-- **Saving.** Coming back changes nothing, and a change survives a kill or a power cut. A failed save leaves a whole file, and no save replaces another file. A second game is kept out, and a bad file is refused and left alone.
+- **Saving.** Coming back changes nothing. A change is saved before it's shown, and survives a kill or a power cut. A failed save leaves a whole file, and no save replaces another file. A second game is kept out, and a bad file is refused and left alone.
 - **Quitting.** No single key but Ctrl-C loses a day that you've begun, and q never loses a career's work without asking.
 - **The keys and the screens.** This includes the warning before a snap, the settlement, and the figures at 47 by 24.
 

@@ -35,7 +35,6 @@ pub fn show_beside(shape: Shape, tensions: Tensions, order: Order, layout: Layou
   style = look.fault_style(rim.runout(shape), order.tolerance)
   ui.with_size((_, free_rows) => ui.row(gap: 1, padding: (0, layout.margin_rows), () => {
     if layout.has_picture and free_rows >= least_rows { show(shape, tensions, style) }
-
     ui.column(width: :fill, gap: 1, words)
   }))
 }
